@@ -1,0 +1,13 @@
+# Notes
+
+## Open questions
+- **Is the "worst error" in parts per million, or relative to each port's tolerance?** It's taken in parts per million. So when tolerances differ, the chosen plan may flag a strict port that a plan with a larger worst error would have satisfied.
+- **What kind of fractional divider does a port have?** It's taken to have a numerator register and a denominator register, which is the kind that continued fractions solve. A divider with a whole part and a fixed number of fraction bits can't be described.
+
+## Rules that must always hold
+1. Every value that I'm told to write fits its register.
+2. No frequency along the chain, or out of a port's divider, leaves the limits that I gave.
+3. No other divider would bring a port closer to its wanted rate from the same clock.
+4. No shared setting that was examined has a smaller worst error than the plan that I'm given.
+5. A port outside its tolerance is always flagged, by however little it misses, and one inside it never is.
+6. The rates and errors that I read are the ones that the printed register values give.
