@@ -1,0 +1,35 @@
+// Exact fractions, compared by cross products that are too wide for any built-in integer.
+
+const limb_bits = 63
+const limb_base: i128 = 1 << limb_bits
+
+// Two limbs of 63 bits. With one bit to spare in each, two partial products and a carry add up
+// inside an i128, so multiplying needs no tests for overflow.
+pub type Magnitude = i128 where 0 <= it < limb_base * limb_base
+
+// It needn't be in lowest terms, so compare two by `is_less`, and not by `==`.
+pub data Fraction { numerator: Magnitude, denominator: Magnitude } where denominator > 0
+
+pub fn Fraction.is_less(self, other: Fraction) -> Bool {
+  claim result == (@numerator * other.denominator < other.numerator * @denominator)
+
+  left = multiply(@numerator, other.denominator)
+  right = multiply(other.numerator, @denominator)
+  left.high < right.high or (left.high == right.high and left.low < right.low)
+}
+
+// A number of up to 252 bits.
+data Product { high: Magnitude, low: Magnitude }
+
+inline fn multiply(a: Magnitude, b: Magnitude) -> Product {
+  claim result.high * limb_base * limb_base + result.low == a * b
+
+  (a_high, a_low) = (a >> limb_bits, a & (limb_base - 1))
+  (b_high, b_low) = (b >> limb_bits, b & (limb_base - 1))
+  bottom = a_low * b_low
+  middle = a_high * b_low + a_low * b_high + (bottom >> limb_bits)
+  Product {
+    high: a_high * b_high + (middle >> limb_bits),
+    low: (middle & (limb_base - 1)) * limb_base + (bottom & (limb_base - 1)),
+  }
+}

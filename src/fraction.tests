@@ -1,0 +1,34 @@
+import big { Integer }
+
+const largest: Magnitude = limb_base * limb_base - 1
+
+fn plain_product(a: Magnitude, b: Magnitude) -> Integer {
+  Integer.from_i128(a).mul(Integer.from_i128(b))
+}
+
+fn Product.to_integer(self) -> Integer {
+  Integer.from_i128(@high).shl(126).add(Integer.from_i128(@low))
+}
+
+test "a product matches the big integers' one" (a: Magnitude, b: Magnitude) {
+  expect multiply(a, b).to_integer() == plain_product(a, b)
+}
+
+test "carries cross every limb" {
+  edges: List<Magnitude> = [0, 1, limb_base - 1, limb_base, limb_base + 1, largest - 1, largest]
+  (a, b) = (each(edges), each(edges))
+  expect multiply(a, b).to_integer() == plain_product(a, b)
+}
+
+test "fractions whose cross products differ by one in 2^252 are told apart" {
+  smaller = Fraction { numerator: largest - 2, denominator: largest - 1 }
+  larger = Fraction { numerator: largest - 1, denominator: largest }
+  expect smaller.is_less(larger)
+  expect not larger.is_less(smaller)
+}
+
+test "equal fractions in different terms aren't less than each other" {
+  half = Fraction { numerator: 1, denominator: 2 }
+  wide_half = Fraction { numerator: (largest - 1) / 2, denominator: largest - 1 }
+  expect not half.is_less(wide_half) and not wide_half.is_less(half)
+}
