@@ -1,0 +1,93 @@
+// Finds the ratios nearest to a target that a pair of registers can hold.
+import ./fraction { Fraction }
+
+// What a fractional divider's two registers hold.
+pub data Ratio { numerator: u32, denominator: u32 } where denominator > 0
+
+// The largest numerator and denominator that the registers have room for.
+pub data Capacity { numerator: u32, denominator: u32 } where numerator > 0, denominator > 0
+
+// A divider can't raise a frequency, so it never aims above 1.
+pub type Target = Fraction where it.numerator <= it.denominator
+
+// The ratios on either side of a target. They're the same one if it meets the target exactly.
+pub data Bracket { below: Ratio, above: Ratio }
+
+pub fn Capacity.holds(self, ratio: Ratio) -> Bool {
+  ratio.numerator <= @numerator and ratio.denominator <= @denominator
+}
+
+pub spec fn is_at_most(a: Ratio, b: Ratio) -> Bool {
+  a.numerator * b.denominator <= b.numerator * a.denominator
+}
+
+// This is Euclid's algorithm. Each quotient is a term of the target's continued fraction, and moves
+// one end of the bracket to the next convergent. When the registers have no room for that, the end
+// goes as far as they allow, to a semiconvergent.
+pub fn bracket(target: Target, capacity: Capacity) -> Bracket {
+  tested claim capacity.holds(result.below) and capacity.holds(result.above)
+  tested claim result.below.numerator * target.denominator
+    <= target.numerator * result.below.denominator
+  tested claim target.numerator * result.above.denominator
+    <= result.above.numerator * target.denominator
+
+  // The registers can hold nothing between the two.
+  tested claim every ratio: Ratio {
+    if capacity.holds(ratio) {
+      is_at_most(ratio, result.below) or is_at_most(result.above, ratio)
+    }
+  }
+
+  var below = End { ratio: Ratio { numerator: 0, denominator: 1 }, gap: target.numerator }
+  var above = End {
+    ratio: Ratio { numerator: 1, denominator: 1 },
+    gap: target.denominator - target.numerator,
+  }
+
+  loop {
+    if below.gap == 0 { return Bracket { below: below.ratio, above: below.ratio } }
+    if not above.approach(below, capacity) { break }
+    if above.gap == 0 { return Bracket { below: above.ratio, above: above.ratio } }
+    if not below.approach(above, capacity) { break }
+  }
+
+  Bracket { below: below.ratio, above: above.ratio }
+}
+
+// One end of a bracket. The gap is its distance from the target, times both of their denominators.
+data End { ratio: Ratio, gap: fraction.Magnitude }
+
+// Adds the other end's terms to this one's as many times as it can without passing the target.
+// Returns false if the registers filled up first.
+inline fn End.approach(edit self, other: End, capacity: Capacity) -> Bool {
+  require other.gap > 0
+
+  term = @gap / other.gap
+  if term <= capacity.denominator {
+    numerator = @ratio.numerator + term * other.ratio.numerator
+    denominator = @ratio.denominator + term * other.ratio.denominator
+    if numerator <= capacity.numerator and denominator <= capacity.denominator {
+      @ratio = Ratio { numerator: u32(numerator), denominator: u32(denominator) }
+      @gap -= term * other.gap
+      return true
+    }
+  }
+
+  steps = capacity.room(@ratio, other.ratio)
+  @ratio = Ratio {
+    numerator: @ratio.numerator + steps * other.ratio.numerator,
+    denominator: @ratio.denominator + steps * other.ratio.denominator,
+  }
+
+  @gap -= steps * other.gap
+  false
+}
+
+// Returns how many times the terms of `step` can be added to those of `start`.
+fn Capacity.room(self, start: Ratio, step: Ratio) -> u32 {
+  require @holds(start)
+
+  by_denominator = (@denominator - start.denominator) / step.denominator
+  if step.numerator == 0 { return by_denominator }
+  min(by_denominator, (@numerator - start.numerator) / step.numerator)
+}
