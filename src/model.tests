@@ -1,0 +1,48 @@
+// A slow and obvious planner, for tests to compare with. It tries every value of every register, in
+// big integers, and calls none of the program's functions.
+import big { Integer }
+import ./frequency { Limits }
+import ./serial { SerialPort }
+
+pub data Exact { top: Integer, bottom: Integer }
+
+pub fn exact(top: i128, bottom: i128 = 1) -> Exact {
+  Exact { top: Integer.from_i128(top), bottom: Integer.from_i128(bottom) }
+}
+
+pub fn Exact.times(self, top: Int, bottom: Int) -> Exact {
+  Exact { top: @top.mul_int(top), bottom: @bottom.mul_int(bottom) }
+}
+
+pub fn Exact.compare(self, other: Exact) -> Int {
+  @top.mul(other.bottom).compare(other.top.mul(@bottom))
+}
+
+fn Exact.is_within(self, limits: Limits) -> Bool {
+  @compare(exact(limits.low)) >= 0 and @compare(exact(limits.high)) <= 0
+}
+
+pub data Divider { numerator: Int, denominator: Int, error: Exact }
+
+// Of two with the same error it's the slower, in lowest terms.
+pub fn best_divider(serial: SerialPort, clock: Exact) -> Divider? {
+  var best: Divider? = none
+  for denominator in 1..=Int(serial.capacity.denominator) {
+    for numerator in 1..=min(denominator, Int(serial.capacity.numerator)) {
+      output = clock.times(numerator, denominator)
+      if not output.is_within(serial.limits) { continue }
+
+      share = output.times(1, serial.oversample).times(1, serial.rate)
+      error = Exact { top: share.top.sub(share.bottom).abs(), bottom: share.bottom }
+      if best is some(known) {
+        order = error.compare(known.error)
+        is_slower = numerator * known.denominator < known.numerator * denominator
+        if order > 0 or (order == 0 and not is_slower) { continue }
+      }
+
+      best = Divider { numerator, denominator, error }
+    }
+  }
+
+  best
+}

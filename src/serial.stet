@@ -1,0 +1,87 @@
+// A serial port, which has a fractional divider of its own on the shared clock.
+import ./continued_fraction { Capacity, Ratio }
+import ./fraction { Fraction }
+import ./frequency { Frequency, Limits, Millihertz }
+
+// A tolerance is counted in millionths of a part per million.
+pub const parts_per_whole = 1_000_000_000_000
+pub type Tolerance = Int where 0 <= it <= parts_per_whole
+
+pub type Oversample = Int where 1 <= it <= frequency.max_millihertz
+
+pub data SerialPort {
+  name: Text,
+  rate: Millihertz,        // the bits that it should send in 1,000 seconds
+  oversample: Oversample,  // cycles of the divider's output for each bit
+  tolerance: Tolerance,
+  capacity: Capacity,
+  limits: Limits,  // on the divider's output
+} where rate * oversample <= frequency.max_millihertz
+
+// A divider, and the size of the error that it leaves, as a fraction of the wanted rate.
+pub data Tuning { ratio: Ratio, error: Fraction }
+
+// Whether the port may use this divider: it fits the registers, neither stops nor raises the clock,
+// and gives an output within the limits.
+pub fn SerialPort.allows(self, clock: Frequency, ratio: Ratio) -> Bool {
+  claim result
+    == (1 <= ratio.numerator <= ratio.denominator
+      and @capacity.holds(ratio)
+      and frequency.is_within(
+        @limits,
+        clock.numerator * ratio.numerator,
+        clock.divisor * ratio.denominator,
+      ))
+
+  output = clock.numerator * ratio.numerator
+  divisor = i128(clock.divisor) * ratio.denominator
+  1 <= ratio.numerator <= ratio.denominator
+    and @capacity.holds(ratio)
+    and @limits.low * divisor <= output <= @limits.high * divisor
+}
+
+// Returns |actual - wanted| / wanted.
+pub fn SerialPort.error(self, clock: Frequency, ratio: Ratio) -> Fraction {
+  actual = clock.numerator * ratio.numerator
+  wanted = i128(@wanted_output()) * clock.divisor * ratio.denominator
+  Fraction { numerator: (actual - wanted).abs(), denominator: wanted }
+}
+
+pub fn SerialPort.is_flagged(self, error: Fraction) -> Bool {
+  claim result == (error.numerator * parts_per_whole > @tolerance * error.denominator)
+
+  Fraction { numerator: @tolerance, denominator: parts_per_whole }.is_less(error)
+}
+
+// Returns the allowed divider with the smallest error, or the slower of two that tie. It's none if
+// no divider is allowed.
+pub fn SerialPort.tune(self, clock: Frequency) -> Tuning? {
+  tested claim if result is some(best) {
+    @allows(clock, best.ratio) and best.error == @error(clock, best.ratio)
+  }
+
+  tested claim every ratio: Ratio {
+    if @allows(clock, ratio) {
+      result is some(best) and not @error(clock, ratio).is_less(best.error)
+    }
+  }
+
+  // If the wanted output is out of reach, the best divider is next to the nearest one in reach.
+  aim = @wanted_output().clamp(@limits.low, @limits.high)
+  target = Fraction {
+    numerator: min(i128(aim) * clock.divisor, clock.numerator),
+    denominator: clock.numerator,
+  }
+
+  ends = continued_fraction.bracket(target, @capacity)
+
+  slower = @try_ratio(clock, ends.below) else return @try_ratio(clock, ends.above)
+  faster = @try_ratio(clock, ends.above) else return slower
+  if faster.error.is_less(slower.error) { faster } else { slower }
+}
+
+fn SerialPort.try_ratio(self, clock: Frequency, ratio: Ratio) -> Tuning? {
+  if @allows(clock, ratio) { Tuning { ratio, error: @error(clock, ratio) } } else { none }
+}
+
+fn SerialPort.wanted_output(self) -> Millihertz { @rate * @oversample }
