@@ -3,6 +3,7 @@
 import big { Integer }
 import ./frequency { Limits }
 import ./serial { SerialPort }
+import ./tree { Tree }
 
 pub data Exact { top: Integer, bottom: Integer }
 
@@ -45,4 +46,31 @@ pub fn best_divider(serial: SerialPort, clock: Exact) -> Divider? {
   }
 
   best
+}
+
+pub data Setting { factors: List<Int>, clock: Exact }
+
+// Returns the allowed settings of the first `depth` stages, in order of their register values.
+pub fn settings(tree: Tree, depth: Int) -> List<Setting> {
+  if depth == 0 { return [Setting { factors: [], clock: exact(tree.crystal) }] }
+
+  stage = tree.stages[depth - 1]
+  var found = List<Setting>()
+  for before in settings(tree, depth - 1) {
+    for register in 0..1 << stage.bits {
+      factor = register + stage.offset
+      if factor < stage.factors.first or factor > stage.factors.last { continue }
+
+      clock = match stage.operation {
+        :multiply => before.clock.times(factor, 1)
+        :divide => before.clock.times(1, factor)
+      }
+
+      if clock.is_within(stage.limits) {
+        found.push(Setting { factors: before.factors + [factor], clock })
+      }
+    }
+  }
+
+  found
 }

@@ -1,0 +1,22 @@
+import ./model { exact }
+import ./samples
+
+type Stride = Int where 1 <= it <= 20
+
+test "it visits the model's settings in order, at any stride" (seed: u64, stride: Stride) {
+  sample = samples.small_tree(seed)
+  expected = model.settings(sample, sample.stages.size)
+  var walk = Walk.start(sample) catch blocked {
+    expect not model.settings(sample, blocked.stage).is_empty()
+    expect model.settings(sample, blocked.stage + 1).is_empty()
+    return
+  }
+
+  expect not expected.is_empty()
+  for at in 0..expected.size by stride {
+    clock = walk.clock(sample)
+    expect walk.factors() == expected[at].factors
+    expect exact(clock.numerator, clock.divisor).compare(expected[at].clock) == 0
+    expect walk.advance(sample, stride) == (at + stride < expected.size)
+  }
+}
