@@ -74,3 +74,29 @@ pub fn settings(tree: Tree, depth: Int) -> List<Setting> {
 
   found
 }
+
+pub data Outcome { setting: Setting, dividers: List<Divider>, worst: Exact, flags: List<Bool> }
+
+pub fn outcome(tree: Tree, setting: Setting) -> Outcome? {
+  var dividers = List<Divider>(), worst = exact(0), flags = List<Bool>()
+  for serial in tree.ports {
+    divider = try best_divider(serial, setting.clock)
+    if divider.error.compare(worst) > 0 { worst = divider.error }
+    flags.push(divider.error.compare(exact(serial.tolerance, 1_000_000 * 1_000_000)) > 0)
+    dividers.push(divider)
+  }
+
+  Outcome { setting, dividers, worst, flags }
+}
+
+// A tie goes to the fewest flags, and then to the lowest register values.
+pub fn best_outcome(tree: Tree) -> Outcome? {
+  outcomes = settings(tree, tree.stages.size).filter_map(setting => outcome(tree, setting))
+  var least = (try outcomes.first()).worst
+  for other in outcomes {
+    if other.worst.compare(least) < 0 { least = other.worst }
+  }
+
+  tied = outcomes.filter(other => other.worst.compare(least) == 0)
+  tied.min_by(other => other.flags.count(is_flagged => is_flagged))
+}

@@ -1,0 +1,29 @@
+import ./model
+import ./samples
+
+type SmallBatch = Int where 1 <= it <= 9
+
+fn expect_the_models_choice(sample: Tree, batch_size: BatchSize) {
+  settings = model.settings(sample, sample.stages.size)
+  best = model.best_outcome(sample) else {
+    if settings.is_empty() {
+      expect choose(sample, batch_size) fails walk.Blocked { .. }
+    } else {
+      expect choose(sample, batch_size) fails NoDivider {}
+    }
+
+    return
+  }
+
+  choice = choose(sample, batch_size)
+  expect choice.factors == best.setting.factors
+  if best.worst.top.is_zero() {
+    expect settings[choice.examined - 1] == best.setting
+  } else {
+    expect choice.examined == settings.size
+  }
+}
+
+test "it chooses the model's setting, whatever the batch size" (seed: u64, batch_size: SmallBatch) {
+  expect_the_models_choice(samples.small_tree(seed), batch_size)
+}
