@@ -1,0 +1,201 @@
+// Reads the text that describes a tree. README.md gives its format.
+must only panic explicitly
+
+import ./continued_fraction { Capacity }
+import ./frequency { Limits, Millihertz }
+import ./quantity
+import ./serial { Oversample, SerialPort, Tolerance }
+import ./stage { Bits, Factors, Operation, Stage }
+import ./tree { Tree }
+
+// It has no line number if something is missing from the whole description.
+pub data Mistake { line_number: Int?, message: Text }
+
+pub fn parse(text: Str) -> Tree {
+  var draft = Draft {}
+  for index, line in text.lines() {
+    draft.add(line.cut('#').0.words().list()) catch problem {
+      fail Mistake { line_number: index + 1, message: problem.message }
+    }
+  }
+
+  crystal = draft.crystal else fail Mistake { line_number: none, message: "there's no crystal" }
+  if draft.ports.is_empty() {
+    fail Mistake { line_number: none, message: "there are no ports" }
+  }
+
+  if not tree.dividers_fit(draft.stages) {
+    message =
+      "the dividers' largest factors multiply to more than 2^48, so narrow one with factors="
+    fail Mistake { line_number: none, message }
+  }
+
+  Tree { crystal, stages: draft.stages, ports: draft.ports }
+}
+
+// What's wrong with the line that's being read.
+data Problem { message: Text }
+
+fn problem(message: Str) -> Problem { Problem { message } }
+
+type Draft {
+  crystal: Millihertz? = none,
+  stages: List<Stage> = [],
+  ports: List<SerialPort> = [],
+  names: Set<Text> = Set(),
+}
+
+fn Draft.add(edit self, words: [Str]) {
+  kind = words.first() else return
+  if kind == "crystal" {
+    if @crystal is not none { fail problem("there's already a crystal") }
+    [_, value] = words else fail problem("a crystal has just a frequency, as in: crystal 25MHz")
+    @crystal = read_frequency("crystal {value}", value)
+  } else if Operation.from_name(kind) is some(operation) {
+    fields = @begin_part(words)
+    if not @ports.is_empty() { fail problem("the stages have to come before the ports") }
+    @stages.push(read_stage(operation, fields))
+  } else if kind == "port" {
+    fields = @begin_part(words)
+    @ports.push(read_port(fields))
+  } else {
+    fail problem("expected crystal, multiply, divide or port, but found {kind}")
+  }
+}
+
+// Begins a stage or a port, whose words are its kind, its name and its fields.
+fn Draft.begin_part(edit self, words: [Str]) -> Fields {
+  if @crystal is none { fail problem("the crystal has to come first") }
+  if words.size < 2 or words[1].contains("=") {
+    fail problem("expected a name after the first word")
+  }
+
+  name = words[1]
+  if @names.has(name) { fail problem("the name {name} is already in use") }
+  @names.add(name)
+
+  var values = Map<Text, Text>()
+  for word in words[2..] {
+    (key, some(value)) = word.cut('=') else fail problem("expected key=value, but found {word}")
+    if values.has(key) { fail problem("{key}= is given twice") }
+    values[key] = value
+  }
+
+  Fields { name, values }
+}
+
+// A part's name, and its key=value words.
+type Fields { name: Text, values: Map<Text, Text> }
+
+fn Fields.required(self, key: Str) -> Str {
+  @values.get(key) else fail problem("{@name} needs {key}=")
+}
+
+fn Fields.allow_only(self, keys: [Str]) {
+  for key, _ in @values {
+    if not keys.has(key) {
+      fail problem("unknown key {key}, where the keys are {keys.join(", ")}")
+    }
+  }
+}
+
+fn read_stage(operation: Operation, fields: Fields) -> Stage {
+  fields.allow_only(["bits", "output", "offset", "factors"])
+  bits = read_bits(fields.required("bits"))
+  offset = if fields.values.get("offset") is some(text) { read_offset(text) } else { 0 }
+
+  // A register of zero with no offset would stop the clock, or divide by zero.
+  held = Factors { first: max(Int(offset), 1), last: offset + (1 << bits) - 1 }
+  factors = if fields.values.get("factors") is some(text) { read_factors(text, held) } else { held }
+  Stage {
+    name: fields.name,
+    operation,
+    bits,
+    offset,
+    factors,
+    limits: read_limits(fields.required("output")),
+  }
+}
+
+fn read_port(fields: Fields) -> SerialPort {
+  fields.allow_only(["rate", "tolerance", "bits", "oversample", "output"])
+  rate_text = fields.required("rate")
+  rate = read_frequency("rate={rate_text}", rate_text)
+  oversample = if fields.values.get("oversample") is some(text) { read_oversample(text) } else { 1 }
+  if i128(rate) * oversample > frequency.max_millihertz {
+    fail problem("rate times oversample is above 50GHz")
+  }
+
+  SerialPort {
+    name: fields.name,
+    rate,
+    oversample,
+    tolerance: read_tolerance(fields.required("tolerance")),
+    capacity: read_capacity(fields.required("bits")),
+    limits: if fields.values.get("output") is some(text) {
+      read_limits(text)
+    } else {
+      frequency.no_limits
+    },
+  }
+}
+
+fn read_frequency(label: Str, text: Str) -> Millihertz {
+  if quantity.millihertz(text) is some(number) and Millihertz.of(number) is some(value) {
+    return value
+  }
+
+  fail problem("{label}: expected a frequency up to 50GHz, in steps of 0.001Hz and above zero")
+}
+
+fn read_limits(text: Str) -> Limits {
+  if quantity.range(text, quantity.millihertz) is some((low, high))
+      and 0 <= low <= high
+      and 1 <= high <= frequency.max_millihertz {
+    return Limits { low, high }
+  }
+
+  fail problem("output={text}: expected LOW..HIGH, up to 50GHz, as in 1MHz..25MHz")
+}
+
+fn read_bits(text: Str) -> Bits {
+  if quantity.whole(text) is some(number) and Bits.of(number) is some(value) { return value }
+  fail problem("bits={text}: expected a width from 1 to 32")
+}
+
+fn read_offset(text: Str) -> u32 {
+  if quantity.whole(text) is some(number) and u32.of(number) is some(value) { return value }
+  fail problem("offset={text}: expected a whole number below 2^32")
+}
+
+fn read_factors(text: Str, held: Factors) -> Factors {
+  (first, last) = quantity.range(text, quantity.whole)
+    else fail problem("factors={text}: expected FIRST..LAST, as in 16..200")
+  if not held.first <= first <= last <= held.last {
+    fail problem("factors={text}: the register only allows {held.first}..{held.last}")
+  }
+
+  Factors { first, last }
+}
+
+fn read_oversample(text: Str) -> Oversample {
+  if quantity.whole(text) is some(number) and Oversample.of(number) is some(value) { return value }
+  fail problem("oversample={text}: expected a count of cycles for each bit, such as 16")
+}
+
+fn read_tolerance(text: Str) -> Tolerance {
+  if quantity.parts_per_trillion(text) is some(number) and Tolerance.of(number) is some(value) {
+    return value
+  }
+
+  fail problem("tolerance={text}: expected up to 100%, in steps of 0.000001ppm, as in 50ppm or 2%")
+}
+
+fn read_capacity(text: Str) -> Capacity {
+  (numerator, some(denominator)) = text.cut('/')
+    else fail problem("bits={text}: expected the numerator's and the denominator's, as in 8/16")
+  Capacity {
+    numerator: u32((1 << read_bits(numerator)) - 1),
+    denominator: u32((1 << read_bits(denominator)) - 1),
+  }
+}
