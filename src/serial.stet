@@ -84,4 +84,4 @@ fn SerialPort.try_ratio(self, clock: Frequency, ratio: Ratio) -> Tuning? {
   if @allows(clock, ratio) { Tuning { ratio, error: @error(clock, ratio) } } else { none }
 }
 
-fn SerialPort.wanted_output(self) -> Millihertz { @rate * @oversample }
+pub fn SerialPort.wanted_output(self) -> Millihertz { @rate * @oversample }
