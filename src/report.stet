@@ -1,0 +1,132 @@
+// Lays a plan out as two tables: what to write to the registers, and the rates that come of it.
+import big { Integer }
+import unicode
+import ./fraction { Fraction }
+import ./plan { Plan, PortPlan }
+import ./serial { SerialPort }
+import ./tree { Tree }
+
+const hertz_places = 3
+
+// A tolerance has no more places than this, and an error is rounded up to it. So a printed error is
+// above the printed tolerance exactly when the port is flagged, and is 0 only if the rate is exact.
+const ppm_places = 6
+
+pub fn text(tree: Tree, plan: Plan, examined: Size) -> Text {
+  "{registers_table(tree, plan)}\n{rates_table(tree, plan)}\n{summary(plan, examined)}"
+}
+
+fn registers_table(tree: Tree, plan: Plan) -> Text {
+  var rows: List<List<Text>> = [["part", "register", "effect", "output (Hz)", "exactly"]]
+  crystal = hertz(tree.crystal, 1)
+  rows.push(["crystal", "", "", crystal.rounded(), crystal.exact()])
+  for at, part in plan.stages {
+    stage = tree.stages[at]
+    sign = match stage.operation {
+      :multiply => "x"
+      :divide => "/"
+    }
+
+    output = hertz(part.output.numerator, part.output.divisor)
+    rows.push([
+      stage.name,
+      "{part.register}",
+      "{sign} {part.factor}",
+      output.rounded(),
+      output.exact(),
+    ])
+  }
+
+  for at, part in plan.ports {
+    (m, n) = (part.ratio.numerator, part.ratio.denominator)
+    output = hertz(part.output.numerator, part.output.denominator)
+    rows.push([tree.ports[at].name, "M={m} N={n}", "x {m}/{n}", output.rounded(), output.exact()])
+  }
+
+  unicode.format_table(rows, [:left, :left, :left, :right, :left])
+}
+
+fn rates_table(tree: Tree, plan: Plan) -> Text {
+  var rows: List<List<Text>> = [
+    ["port", "wanted", "rate", "exactly", "error (ppm)", "tolerance", "verdict"],
+  ]
+  for at, part in plan.ports { rows.push(rate_row(tree.ports[at], part)) }
+  unicode.format_table(rows, [:left, :right, :right, :left, :right, :right, :left])
+}
+
+fn rate_row(serial: SerialPort, part: PortPlan) -> List<Text> {
+  output = hertz(part.output.numerator, part.output.denominator)
+  rate = Hertz { ..output, denominator: output.denominator.mul_int(serial.oversample) }
+  sign = if part.error.numerator == 0 { "" } else if part.is_slow { "-" } else { "+" }
+  [
+    serial.name,
+    decimal(Integer.from_int(serial.rate), hertz_places).without_trailing_zeros(),
+    rate.rounded(),
+    rate.exact(),
+    "{sign}{ppm(part.error)}",
+    decimal(Integer.from_int(serial.tolerance), ppm_places).without_trailing_zeros(),
+    if part.is_flagged { "OUT OF TOLERANCE" } else { "ok" },
+  ]
+}
+
+fn summary(plan: Plan, examined: Size) -> Text {
+  var worst = Fraction { numerator: 0, denominator: 1 }
+  for part in plan.ports {
+    if worst.is_less(part.error) { worst = part.error }
+  }
+
+  settings = examined.with_noun("shared setting", "shared settings")
+  search = if worst.numerator == 0 {
+    "Every rate is exact, so the search stopped after {settings}."
+  } else {
+    "The worst error is {ppm(worst)} ppm, the smallest from {settings}."
+  }
+
+  verdict = match plan.flagged_count() {
+    0 => "Every port is within its tolerance."
+    1 => "1 port is outside its tolerance."
+    else => "{plan.flagged_count()} ports are outside their tolerances."
+  }
+
+  "{search}\n{verdict}\n"
+}
+
+data Hertz { numerator: Integer, denominator: Integer }
+
+// Converts from `numerator / denominator` millihertz.
+fn hertz(numerator: i128, denominator: i128) -> Hertz {
+  Hertz {
+    numerator: Integer.from_i128(numerator),
+    denominator: Integer.from_i128(denominator).mul_int(1000),
+  }
+}
+
+fn Hertz.rounded(self) -> Text {
+  decimal(divide(@numerator.mul_int(1000), @denominator, :half_even), hertz_places)
+}
+
+// Writes a whole number, or a fraction in lowest terms.
+fn Hertz.exact(self) -> Text {
+  common = @numerator.magnitude.gcd(@denominator.magnitude).to_integer()
+  numerator = divide(@numerator, common, :down)
+  if common == @denominator {
+    "{numerator}"
+  } else {
+    "{numerator}/{divide(@denominator, common, :down)}"
+  }
+}
+
+fn ppm(error: Fraction) -> Text {
+  scaled = Integer.from_i128(error.numerator).mul_int(serial.parts_per_whole)
+  decimal(divide(scaled, Integer.from_i128(error.denominator), :up), ppm_places)
+}
+
+// Writes `units / 10^places`, where `units` isn't negative.
+fn decimal(units: Integer, places: Size) -> Text {
+  digits = units.decimal().pad_start(places + 1, '0')
+  "{digits[..digits.size - places]}.{digits[digits.size - places..]}"
+}
+
+fn divide(dividend: Integer, divisor: Integer, rounding: Round) -> Integer {
+  dividend.div_rounded(divisor, rounding) else panic("a denominator is never zero")
+}

@@ -1,0 +1,77 @@
+import ./description
+import ./model { Exact, exact }
+import ./samples
+import ./stage { Factor }
+
+// Returns the first port's row of rates, for a tree with no stages.
+fn row_for(source: Str) -> Text {
+  sample = description.parse(source)
+  found = Plan.of(sample, []) else panic("the tree has a plan")
+  rate_row(sample.ports[0], found.ports[0]).join(" ")
+}
+
+test "an error that's a hair over its tolerance doesn't round to look within it" {
+  expect row_for("crystal 10001MHz\nport a rate=10GHz tolerance=100ppm bits=1/1")
+    == "a 10000000000 10001000000.000 10001000000 +100.000000 100 ok"
+  expect row_for("crystal 10001000000.001\nport a rate=10GHz tolerance=100ppm bits=1/1")
+    == "a 10000000000 10001000000.001 10001000000001/1000 +100.000001 100 OUT OF TOLERANCE"
+}
+
+test "a slow rate has a minus sign, and an exact one has none" {
+  expect row_for("crystal 100\nport a rate=33.5 tolerance=0.5% bits=2/2")
+    == "a 33.5 33.333 100/3 -4975.124379 5000 ok"
+  expect row_for("crystal 100\nport a rate=0.5 oversample=100 tolerance=0% bits=2/2")
+    == "a 0.5 0.500 1/2 0.000000 0 ok"
+}
+
+// Reads "12", "100/3" or "4.25".
+fn number(text: Str) -> Exact {
+  (top, bottom) = text.cut('/')
+  places = (top.cut('.').1 else "").size
+  Exact {
+    top: integer(top.replace(".", "")),
+    bottom: integer(bottom else "1").mul_int(10.pow(places)),
+  }
+}
+
+fn integer(text: Str) -> Integer { Integer.parse_decimal(text) else panic("it's a number") }
+
+test "the printed rates and errors follow from the printed registers" (seed: u64) {
+  sample = samples.small_tree(seed)
+  best = model.best_outcome(sample) else return
+  found =
+    Plan.of(sample, best.setting.factors.map(factor => Factor(factor))) else panic("it's allowed")
+  rows = text(sample, found, 1).lines().map(line => line.words().map(word => "{word}"))
+
+  var clock = exact(sample.crystal, 1000)
+  for at, part in sample.stages {
+    row = rows[2 + at]
+    factor = (row[1].to_int() else panic("it's a register")) + part.offset
+    clock = if part.operation is :multiply {
+      clock.times(factor, 1)
+    } else {
+      clock.times(1, factor)
+    }
+
+    expect row[0] == part.name and number(row[5]).compare(clock) == 0
+  }
+
+  for at, part in sample.ports {
+    registers = rows[2 + sample.stages.size + at]
+    ratio = number("{registers[1].trim_prefix("M=")}/{registers[2].trim_prefix("N=")}")
+    output = Exact { top: clock.top.mul(ratio.top), bottom: clock.bottom.mul(ratio.bottom) }
+    expect registers[0] == part.name and number(registers[6]).compare(output) == 0
+
+    row = rows[4 + sample.stages.size + sample.ports.size + at]
+    rate = output.times(1, part.oversample)
+    expect row[0] == part.name and number(row[3]).compare(rate) == 0
+    expect row[4].starts_with("-") == (rate.compare(exact(part.rate, 1000)) < 0)
+
+    // The error is rounded up, by less than its last digit.
+    error = best.dividers[at].error.times(1_000_000, 1)
+    printed = number(row[4].trim_prefix("-").trim_prefix("+"))
+    expect printed.compare(error) >= 0
+    expect Exact { ..printed, top: printed.top.sub_int(1) }.compare(error) < 0
+    expect (row[6] != "ok") == best.flags[at]
+  }
+}
