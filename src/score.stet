@@ -6,8 +6,9 @@ import ./serial { SerialPort }
 // How the ports do when each has its best divider.
 pub data Score { worst_error: Fraction, flagged: Size }
 
-// The count of flagged ports only settles a tie.
-pub fn Score.beats(self, other: Score) -> Bool {
+// Any score beats no record. The count of flagged ports only settles a tie.
+pub fn Score.beats(self, record: Score?) -> Bool {
+  other = record else return true
   if other.worst_error.is_less(@worst_error) { return false }
   @worst_error.is_less(other.worst_error) or @flagged < other.flagged
 }
@@ -46,7 +47,7 @@ pub fn best_clock(ports: [SerialPort], clocks: [Frequency], record: Score?) -> W
     }
 
     score = Score.of(ports, clock) else continue
-    if best is some(known) and not score.beats(known) { continue }
+    if not score.beats(best) { continue }
     best = score
     winner = Winner { at, score }
   }

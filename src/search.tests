@@ -1,3 +1,4 @@
+import ./description
 import ./model
 import ./samples
 
@@ -26,4 +27,16 @@ fn expect_the_models_choice(sample: Tree, batch_size: BatchSize) {
 
 test "it chooses the model's setting, whatever the batch size" (seed: u64, batch_size: SmallBatch) {
   expect_the_models_choice(samples.small_tree(seed), batch_size)
+}
+
+test "a record carries over from one round to the next" {
+  sample = description.parse("""
+    crystal 1009
+    multiply up bits=5 output=0..1GHz
+    divide down bits=4 output=0..1GHz
+    port a rate=401 tolerance=1% bits=2/3
+    port b rate=173 tolerance=1% bits=2/3
+    """)
+  expect choose(sample).examined > 3 * batches_per_round
+  expect_the_models_choice(sample, each(1, 3))
 }
