@@ -62,10 +62,10 @@ data End { ratio: Ratio, gap: fraction.Magnitude }
 inline fn End.approach(edit self, other: End, capacity: Capacity) -> Bool {
   require other.gap > 0
 
-  term = @gap / other.gap
-  if term <= capacity.denominator {
-    numerator = @ratio.numerator + term * other.ratio.numerator
-    denominator = @ratio.denominator + term * other.ratio.denominator
+  // A term that isn't a u32 overfills any register. The rest need only 64-bit products.
+  if u32.of(@gap / other.gap) is some(term) {
+    numerator = @ratio.numerator + u64(term) * other.ratio.numerator
+    denominator = @ratio.denominator + u64(term) * other.ratio.denominator
     if numerator <= capacity.numerator and denominator <= capacity.denominator {
       @ratio = Ratio { numerator: u32(numerator), denominator: u32(denominator) }
       @gap -= term * other.gap

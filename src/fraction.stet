@@ -13,6 +13,12 @@ pub data Fraction { numerator: Magnitude, denominator: Magnitude } where denomin
 pub fn Fraction.is_less(self, other: Fraction) -> Bool {
   claim result == (@numerator * other.denominator < other.numerator * @denominator)
 
+  // Most trees never need more than one limb.
+  if (@numerator | @denominator | other.numerator | other.denominator) < limb_base {
+    return i128(Int(@numerator)) * Int(other.denominator)
+      < i128(Int(other.numerator)) * Int(@denominator)
+  }
+
   left = multiply(@numerator, other.denominator)
   right = multiply(other.numerator, @denominator)
   left.high < right.high or (left.high == right.high and left.low < right.low)

@@ -32,3 +32,12 @@ test "equal fractions in different terms aren't less than each other" {
   wide_half = Fraction { numerator: (largest - 1) / 2, denominator: largest - 1 }
   expect not half.is_less(wide_half) and not wide_half.is_less(half)
 }
+
+test "the order is the same on either side of the one-limb shortcut" {
+  sizes: List<Magnitude> = [1, limb_base - 1, limb_base]
+  (a, b, c, d) = (each(sizes), each(sizes), each(sizes), each(sizes))
+  expect Fraction { numerator: a, denominator: b }.is_less(Fraction {
+    numerator: c,
+    denominator: d,
+  }) == (plain_product(a, d).compare(plain_product(c, b)) < 0)
+}
