@@ -25,14 +25,12 @@ pub spec fn is_at_most(a: Ratio, b: Ratio) -> Bool {
 // one end of the bracket to the next convergent. When the registers have no room for that, the end
 // goes as far as they allow, to a semiconvergent.
 pub fn bracket(target: Target, capacity: Capacity) -> Bracket {
-  tested claim capacity.holds(result.below) and capacity.holds(result.above)
-  tested claim result.below.numerator * target.denominator
-    <= target.numerator * result.below.denominator
-  tested claim target.numerator * result.above.denominator
-    <= result.above.numerator * target.denominator
+  claim capacity.holds(result.below) and capacity.holds(result.above)
+  claim result.below.numerator * target.denominator <= target.numerator * result.below.denominator
+  claim target.numerator * result.above.denominator <= result.above.numerator * target.denominator
 
   // The registers can hold nothing between the two.
-  tested claim every ratio: Ratio {
+  claim every ratio: Ratio {
     if capacity.holds(ratio) {
       is_at_most(ratio, result.below) or is_at_most(result.above, ratio)
     }
@@ -45,10 +43,24 @@ pub fn bracket(target: Target, capacity: Capacity) -> Bracket {
   }
 
   loop {
+    invariant capacity.holds(below.ratio) and capacity.holds(above.ratio)
+    invariant surrounds(below, above, target)
+
+    proof gaps_are_distances(below, above, target)
     if below.gap == 0 { return Bracket { below: below.ratio, above: below.ratio } }
     if not above.approach(below, capacity) { break }
+    proof gaps_are_distances(below, above, target)
     if above.gap == 0 { return Bracket { below: above.ratio, above: above.ratio } }
     if not below.approach(above, capacity) { break }
+  }
+
+  proof gaps_are_distances(below, above, target)
+  prove every ratio: Ratio {
+    if capacity.holds(ratio) {
+      is_at_most(ratio, below.ratio) or is_at_most(above.ratio, ratio)
+    }
+  } by {
+    mediant_is_simplest(below.ratio, above.ratio, ratio)
   }
 
   Bracket { below: below.ratio, above: above.ratio }
@@ -61,6 +73,13 @@ data End { ratio: Ratio, gap: fraction.Magnitude }
 // Returns false if the registers filled up first.
 inline fn End.approach(edit self, other: End, capacity: Capacity) -> Bool {
   require other.gap > 0
+  proved require capacity.holds(@ratio)
+  claim capacity.holds(@ratio)
+  claim determinant(@ratio, other.ratio) == determinant(old @ratio, other.ratio)
+  claim blend(self, other) == blend(old self, other)
+  claim result
+    or @ratio.numerator + other.ratio.numerator > capacity.numerator
+    or @ratio.denominator + other.ratio.denominator > capacity.denominator
 
   // A term that isn't a u32 overfills any register. The rest need only 64-bit products.
   if u32.of(@gap / other.gap) is some(term) {
@@ -86,8 +105,49 @@ inline fn End.approach(edit self, other: End, capacity: Capacity) -> Bool {
 // Returns how many times the terms of `step` can be added to those of `start`.
 fn Capacity.room(self, start: Ratio, step: Ratio) -> u32 {
   require @holds(start)
+  claim start.numerator + (result + 1) * step.numerator > @numerator
+    or start.denominator + (result + 1) * step.denominator > @denominator
 
   by_denominator = (@denominator - start.denominator) / step.denominator
   if step.numerator == 0 { return by_denominator }
   min(by_denominator, (@numerator - start.numerator) / step.numerator)
+}
+
+spec fn determinant(a: Ratio, b: Ratio) -> Int {
+  b.numerator * a.denominator - a.numerator * b.denominator
+}
+
+// Each end's terms, weighted by the other's gap, add up to the target's terms.
+spec fn blend(a: End, b: End) -> (Int, Int) {
+  (
+    a.gap * b.ratio.numerator + b.gap * a.ratio.numerator,
+    a.gap * b.ratio.denominator + b.gap * a.ratio.denominator,
+  )
+}
+
+spec fn surrounds(below: End, above: End, target: Fraction) -> Bool {
+  determinant(below.ratio, above.ratio) == 1
+    and blend(below, above).0 == target.numerator
+    and blend(below, above).1 == target.denominator
+}
+
+proof fn gaps_are_distances(below: End, above: End, target: Fraction) {
+  require surrounds(below, above, target)
+  claim below.gap
+    == target.numerator * below.ratio.denominator - below.ratio.numerator * target.denominator
+  claim above.gap
+    == above.ratio.numerator * target.denominator - target.numerator * above.ratio.denominator
+}
+
+// A ratio between two neighbors has terms at least as large as the sums of theirs.
+proof fn mediant_is_simplest(below: Ratio, above: Ratio, ratio: Ratio) {
+  require determinant(below, above) == 1
+  claim if not is_at_most(ratio, below) and not is_at_most(above, ratio) {
+    ratio.numerator >= below.numerator + above.numerator
+      and ratio.denominator >= below.denominator + above.denominator
+  }
+
+  (u, v) = (determinant(below, ratio), determinant(ratio, above))
+  prove ratio.numerator == v * below.numerator + u * above.numerator
+  prove ratio.denominator == v * below.denominator + u * above.denominator
 }

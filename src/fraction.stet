@@ -24,6 +24,16 @@ pub fn Fraction.is_less(self, other: Fraction) -> Bool {
   left.high < right.high or (left.high == right.high and left.low < right.low)
 }
 
+pub spec fn is_at_most(a: Fraction, b: Fraction) -> Bool {
+  a.numerator * b.denominator <= b.numerator * a.denominator
+}
+
+pub proof fn order_is_transitive(a: Fraction, b: Fraction, c: Fraction) {
+  claim if is_at_most(a, b) and is_at_most(b, c) { is_at_most(a, c) }
+  claim if is_at_most(a, b) and not is_at_most(c, b) { not is_at_most(c, a) }
+  claim if not is_at_most(b, a) and is_at_most(b, c) { not is_at_most(c, a) }
+}
+
 // A number of up to 252 bits.
 data Product { high: Magnitude, low: Magnitude }
 

@@ -1,5 +1,7 @@
 // A serial port, which has a fractional divider of its own on the shared clock.
-import ./continued_fraction { Capacity, Ratio }
+part proofs/serial
+
+import ./continued_fraction { Bracket, Capacity, Ratio }
 import ./fraction { Fraction }
 import ./frequency { Frequency, Limits, Millihertz }
 
@@ -42,6 +44,13 @@ pub fn SerialPort.allows(self, clock: Frequency, ratio: Ratio) -> Bool {
 
 // Returns |actual - wanted| / wanted.
 pub fn SerialPort.error(self, clock: Frequency, ratio: Ratio) -> Fraction {
+  claim never panics
+  claim result.denominator == @rate * @oversample * clock.divisor * ratio.denominator
+  claim result.numerator == max(
+    clock.numerator * ratio.numerator - result.denominator,
+    result.denominator - clock.numerator * ratio.numerator,
+  )
+
   actual = clock.numerator * ratio.numerator
   wanted = i128(@wanted_output()) * clock.divisor * ratio.denominator
   Fraction { numerator: (actual - wanted).abs(), denominator: wanted }
@@ -56,13 +65,13 @@ pub fn SerialPort.is_flagged(self, error: Fraction) -> Bool {
 // Returns the allowed divider with the smallest error, or the slower of two that tie. It's none if
 // no divider is allowed.
 pub fn SerialPort.tune(self, clock: Frequency) -> Tuning? {
-  tested claim if result is some(best) {
+  claim if result is some(best) {
     @allows(clock, best.ratio) and best.error == @error(clock, best.ratio)
   }
 
-  tested claim every ratio: Ratio {
+  claim every ratio: Ratio {
     if @allows(clock, ratio) {
-      result is some(best) and not @error(clock, ratio).is_less(best.error)
+      result is some(best) and fraction.is_at_most(best.error, @error(clock, ratio))
     }
   }
 
@@ -75,9 +84,35 @@ pub fn SerialPort.tune(self, clock: Frequency) -> Tuning? {
 
   ends = continued_fraction.bracket(target, @capacity)
 
-  slower = @try_ratio(clock, ends.below) else return @try_ratio(clock, ends.above)
-  faster = @try_ratio(clock, ends.above) else return slower
-  if faster.error.is_less(slower.error) { faster } else { slower }
+  best = better(@try_ratio(clock, ends.below), @try_ratio(clock, ends.above))
+  prove every ratio: Ratio {
+    if @allows(clock, ratio) {
+      best is some(found) and fraction.is_at_most(found.error, @error(clock, ratio))
+    }
+  } by {
+    an_end_is_as_good(self, clock, aim, target, ends, ratio)
+    if best is some(found) {
+      fraction.order_is_transitive(found.error, @error(clock, ends.below), @error(clock, ratio))
+      fraction.order_is_transitive(found.error, @error(clock, ends.above), @error(clock, ratio))
+    }
+  }
+
+  best
+}
+
+fn better(slower: Tuning?, faster: Tuning?) -> Tuning? {
+  claim result == slower or result == faster
+  claim if slower is some(other) {
+    result is some(best) and fraction.is_at_most(best.error, other.error)
+  }
+
+  claim if faster is some(other) {
+    result is some(best) and fraction.is_at_most(best.error, other.error)
+  }
+
+  first = slower else return faster
+  second = faster else return slower
+  if second.error.is_less(first.error) { second } else { first }
 }
 
 fn SerialPort.try_ratio(self, clock: Frequency, ratio: Ratio) -> Tuning? {
