@@ -29,6 +29,7 @@ pub spec fn is_at_most(a: Fraction, b: Fraction) -> Bool {
 }
 
 pub proof fn order_is_transitive(a: Fraction, b: Fraction, c: Fraction) {
+  about is_at_most(a, b), is_at_most(b, c)
   claim if is_at_most(a, b) and is_at_most(b, c) { is_at_most(a, c) }
   claim if is_at_most(a, b) and not is_at_most(c, b) { not is_at_most(c, a) }
   claim if not is_at_most(b, a) and is_at_most(b, c) { not is_at_most(c, a) }

@@ -3,7 +3,7 @@ import ./continued_fraction { Ratio }
 import ./fraction { Fraction }
 import ./frequency { Frequency }
 import ./serial { SerialPort }
-import ./stage { Factor }
+import ./stage { Factor, Stage }
 import ./tree { Tree }
 
 pub data StagePlan { register: Int, factor: Factor, output: Frequency }
@@ -23,9 +23,31 @@ pub data Plan { stages: List<StagePlan>, ports: List<PortPlan> }
 // a factor isn't allowed, or a port has no allowed divider.
 pub fn Plan.of(tree: Tree, factors: [Factor]) -> Plan? {
   require factors.size == tree.stages.size
+  claim if result is some(plan) {
+    plan.stages.size == tree.stages.size and plan.ports.size == tree.ports.size
+  }
+
+  claim if result is some(plan) {
+    every at, part in plan.stages {
+      part.factor == factors[at]
+        and is_safe_stage(tree.stages[at], input_to(tree, plan.stages, at), part)
+    }
+  }
+
+  claim if result is some(plan) {
+    every at, part in plan.ports {
+      is_right_port(tree.ports[at], input_to(tree, plan.stages, plan.stages.size), part)
+    }
+  }
 
   var stages = List<StagePlan>(), clock = tree.source()
   for at, part in tree.stages {
+    invariant stages.size == at and clock == input_to(tree, stages, at)
+    invariant every i in 0..at {
+      stages[i].factor == factors[i]
+        and is_safe_stage(tree.stages[i], input_to(tree, stages, i), stages[i])
+    }
+
     factor = factors[at]
     allowed = try part.allowed_factors(clock)
     if not allowed.first <= factor <= allowed.last { return none }
@@ -34,13 +56,21 @@ pub fn Plan.of(tree: Tree, factors: [Factor]) -> Plan? {
   }
 
   var ports = List<PortPlan>()
-  for part in tree.ports { ports.push(try PortPlan.of(part, clock)) }
+  for at, part in tree.ports {
+    invariant ports.size == at
+      and every i in 0..at { is_right_port(tree.ports[i], clock, ports[i]) }
+
+    ports.push(try PortPlan.of(part, clock))
+  }
+
   Plan { stages, ports }
 }
 
 pub fn Plan.flagged_count(self) -> Size { @ports.count(part => part.is_flagged) }
 
 fn PortPlan.of(part: SerialPort, clock: Frequency) -> PortPlan? {
+  claim if result is some(plan) { is_right_port(part, clock, plan) }
+
   tuning = try part.tune(clock)
   output = Fraction {
     numerator: clock.numerator * tuning.ratio.numerator,
@@ -54,4 +84,44 @@ fn PortPlan.of(part: SerialPort, clock: Frequency) -> PortPlan? {
     is_slow: output.is_less(Fraction { numerator: part.wanted_output(), denominator: 1 }),
     is_flagged: part.is_flagged(tuning.error),
   }
+}
+
+// The frequency that comes out of the first `count` stages.
+spec fn input_to(tree: Tree, stages: [StagePlan], count: Int) -> Frequency {
+  if 0 < count <= stages.size {
+    stages[count - 1].output
+  } else {
+    Frequency { numerator: tree.crystal, divisor: 1 }
+  }
+}
+
+// The value fits its register, and the output that it gives is within the stage's limits.
+spec fn is_safe_stage(part: Stage, input: Frequency, plan: StagePlan) -> Bool {
+  factor = plan.register + part.offset
+  (times, over) = if part.operation is :multiply { (factor, 1) } else { (1, factor) }
+  0 <= plan.register < 1 << part.bits
+    and plan.factor == factor
+    and part.factors.first <= factor <= part.factors.last
+    and plan.output.numerator == input.numerator * times
+    and plan.output.divisor == input.divisor * over
+    and frequency.is_within(part.limits, plan.output.numerator, plan.output.divisor)
+}
+
+// The divider is allowed, and no allowed one is better. The output and the error are the ones that
+// it gives, and the port is flagged exactly if that error is above its tolerance.
+spec fn is_right_port(part: SerialPort, clock: Frequency, plan: PortPlan) -> Bool {
+  opaque
+  actual = clock.numerator * plan.ratio.numerator
+  wanted = part.rate * part.oversample * clock.divisor * plan.ratio.denominator
+  miss = max(actual - wanted, wanted - actual)
+  part.allows(clock, plan.ratio)
+    and every other: Ratio {
+      if part.allows(clock, other) { fraction.is_at_most(plan.error, part.error(clock, other)) }
+    }
+    and plan.output.numerator == actual
+    and plan.output.denominator == clock.divisor * plan.ratio.denominator
+    and plan.error.numerator == miss
+    and plan.error.denominator == wanted
+    and plan.is_slow == (actual < wanted)
+    and plan.is_flagged == (miss * 1_000_000_000_000 > part.tolerance * wanted)
 }

@@ -15,8 +15,24 @@ pub fn Score.beats(self, record: Score?) -> Bool {
 
 // It's none if some port has no allowed divider.
 pub fn Score.of(ports: [SerialPort], clock: Frequency) -> Score? {
+  claim (result is not none) == every serial in ports { serial.tune(clock) is not none }
+  claim if result is some(score) {
+    every serial in ports { not misses(serial, clock, score.worst_error) }
+  }
+
+  claim if result is some(score) {
+    score.worst_error.numerator == 0 or any serial in ports {
+      serial.tune(clock) is some(tuning) and tuning.error == score.worst_error
+    }
+  }
+
   var worst_error = Fraction { numerator: 0, denominator: 1 }, flagged = 0
-  for serial in ports {
+  for at, serial in ports {
+    invariant every i in 0..at { not misses(ports[i], clock, worst_error) }
+    invariant worst_error.numerator == 0 or any i in 0..at {
+      ports[i].tune(clock) is some(tuning) and tuning.error == worst_error
+    }
+
     error = (try serial.tune(clock)).error
     if worst_error.is_less(error) { worst_error = error }
     if serial.is_flagged(error) { flagged += 1 }
@@ -25,12 +41,28 @@ pub fn Score.of(ports: [SerialPort], clock: Frequency) -> Score? {
   Score { worst_error, flagged }
 }
 
+// Whether the first has a worst error at most the second's. Having no score is worst of all.
+spec fn is_no_worse(first: Score?, second: Score?) -> Bool {
+  other = second else return true
+  first is some(score) and fraction.is_at_most(score.worst_error, other.worst_error)
+}
+
 // A clock's position in a list, and its score.
 pub data Winner { at: Size, score: Score }
 
 // Returns the first clock with the best score, or none if no clock beats `record`.
 pub fn best_clock(ports: [SerialPort], clocks: [Frequency], record: Score?) -> Winner? {
   require ports.size > 0
+  claim if result is some(found) {
+    found.at < clocks.size and Score.of(ports, clocks[found.at]) == found.score
+  }
+
+  // Skipping clocks never loses one with a smaller worst error.
+  claim every clock in clocks {
+    is_no_worse(if result is some(found) { found.score } else { record }, Score.of(ports, clock))
+  }
+
+  claim if result is some(found) { is_no_worse(found.score, record) }
 
   var winner: Winner? = none, best = record
 
@@ -38,6 +70,14 @@ pub fn best_clock(ports: [SerialPort], clocks: [Frequency], record: Score?) -> W
   // tried first, and most clocks cost one continued fraction however many ports there are.
   var hardest = 0
   for at, clock in clocks {
+    invariant best == if winner is some(found) { found.score } else { record }
+    invariant if winner is some(found) {
+      found.at < at and Score.of(ports, clocks[found.at]) == found.score
+    }
+
+    invariant is_no_worse(best, record)
+    invariant every i in 0..at { is_no_worse(best, Score.of(ports, clocks[i])) }
+
     if best is some(known) {
       if misses(ports[hardest], clock, known.worst_error) { continue }
       if ports.find_where(serial => misses(serial, clock, known.worst_error)) is some(found) {

@@ -28,7 +28,8 @@ pub data Tuning { ratio: Ratio, error: Fraction }
 pub fn SerialPort.allows(self, clock: Frequency, ratio: Ratio) -> Bool {
   claim result
     == (1 <= ratio.numerator <= ratio.denominator
-      and @capacity.holds(ratio)
+      and ratio.numerator <= @capacity.numerator
+      and ratio.denominator <= @capacity.denominator
       and frequency.is_within(
         @limits,
         clock.numerator * ratio.numerator,
