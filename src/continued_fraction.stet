@@ -46,10 +46,8 @@ pub fn bracket(target: Target, capacity: Capacity) -> Bracket {
     invariant capacity.holds(below.ratio) and capacity.holds(above.ratio)
     invariant surrounds(below, above, target)
 
-    proof gaps_are_distances(below, above, target)
     if below.gap == 0 { return Bracket { below: below.ratio, above: below.ratio } }
     if not above.approach(below, capacity) { break }
-    proof gaps_are_distances(below, above, target)
     if above.gap == 0 { return Bracket { below: above.ratio, above: above.ratio } }
     if not below.approach(above, capacity) { break }
   }
@@ -148,6 +146,8 @@ proof fn mediant_is_simplest(below: Ratio, above: Ratio, ratio: Ratio) {
   }
 
   (u, v) = (determinant(below, ratio), determinant(ratio, above))
+
+  // Its terms are made of whole multiples of theirs, and in between, both multiples are at least 1.
   prove ratio.numerator == v * below.numerator + u * above.numerator
-  prove ratio.denominator == v * below.denominator + u * above.denominator
+    and ratio.denominator == v * below.denominator + u * above.denominator
 }

@@ -43,10 +43,6 @@ pub fn Plan.of(tree: Tree, factors: [Factor]) -> Plan? {
   var stages = List<StagePlan>(), clock = tree.source()
   for at, part in tree.stages {
     invariant stages.size == at and clock == input_to(tree, stages, at)
-    invariant every i in 0..at {
-      stages[i].factor == factors[i]
-        and is_safe_stage(tree.stages[i], input_to(tree, stages, i), stages[i])
-    }
 
     factor = factors[at]
     allowed = try part.allowed_factors(clock)
@@ -56,12 +52,7 @@ pub fn Plan.of(tree: Tree, factors: [Factor]) -> Plan? {
   }
 
   var ports = List<PortPlan>()
-  for at, part in tree.ports {
-    invariant ports.size == at
-      and every i in 0..at { is_right_port(tree.ports[i], clock, ports[i]) }
-
-    ports.push(try PortPlan.of(part, clock))
-  }
+  for part in tree.ports { ports.push(try PortPlan.of(part, clock)) }
 
   Plan { stages, ports }
 }

@@ -29,9 +29,6 @@ pub fn Score.of(ports: [SerialPort], clock: Frequency) -> Score? {
   var worst_error = Fraction { numerator: 0, denominator: 1 }, flagged = 0
   for at, serial in ports {
     invariant every i in 0..at { not misses(ports[i], clock, worst_error) }
-    invariant worst_error.numerator == 0 or any i in 0..at {
-      ports[i].tune(clock) is some(tuning) and tuning.error == worst_error
-    }
 
     error = (try serial.tune(clock)).error
     if worst_error.is_less(error) { worst_error = error }

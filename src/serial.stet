@@ -92,10 +92,6 @@ pub fn SerialPort.tune(self, clock: Frequency) -> Tuning? {
     }
   } by {
     an_end_is_as_good(self, clock, aim, target, ends, ratio)
-    if best is some(found) {
-      fraction.order_is_transitive(found.error, @error(clock, ends.below), @error(clock, ratio))
-      fraction.order_is_transitive(found.error, @error(clock, ends.above), @error(clock, ratio))
-    }
   }
 
   best

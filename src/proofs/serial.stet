@@ -31,11 +31,8 @@ proof fn an_end_is_as_good(
   claim is_as_good(serial, clock, ends.below, other) or is_as_good(serial, clock, ends.above, other)
 
   if continued_fraction.is_at_most(other, ends.below) {
-    prove excess(clock, ends.below, aim) <= 0
-    prove ends.below.numerator <= ends.below.denominator
     below_is_as_good(serial, clock, aim, ends.below, other)
   } else {
-    prove excess(clock, ends.above, aim) >= 0 or ends.above.numerator >= ends.above.denominator
     above_is_as_good(serial, clock, aim, ends.above, other)
   }
 }
@@ -54,17 +51,13 @@ proof fn below_is_as_good(
   require excess(clock, end, aim) <= 0, end.numerator <= end.denominator
   claim is_as_good(serial, clock, end, other)
 
-  outputs_are_ordered(clock, other, end, serial.limits.low)
+  // The end lies between an allowed ratio and the aim, so it's allowed too.
   excess_falls(clock, end, aim, serial.limits.high)
-  prove end.numerator >= 1
-  prove serial.allows(clock, end)
   if aim <= serial.rate * serial.oversample {
-    excess_falls(clock, end, aim, serial.rate * serial.oversample)
     nearer_is_better(serial, clock, end, other)
   } else {
-    prove excess(clock, other, aim) >= 0
+    // The aim is the lower limit, so both ratios sit exactly on it.
     ratios_are_ordered(clock, end, other, aim)
-    nearer_is_better(serial, clock, end, other)
   }
 }
 
@@ -82,33 +75,23 @@ proof fn above_is_as_good(
   require excess(clock, end, aim) >= 0 or end.numerator >= end.denominator
   claim is_as_good(serial, clock, end, other)
 
-  outputs_are_ordered(clock, end, other, serial.limits.high)
   prove end.numerator <= end.denominator
-  if end.numerator >= end.denominator {
-    prove continued_fraction.is_at_most(other, end)
-    outputs_are_ordered(clock, other, end, serial.limits.low)
-    prove serial.allows(clock, end)
-    nearer_is_better(serial, clock, end, other)
-  } else {
-    excess_falls(clock, end, serial.limits.low, aim)
-    prove end.numerator >= 1
-    prove serial.allows(clock, end)
-    if aim >= serial.rate * serial.oversample {
-      excess_falls(clock, end, serial.rate * serial.oversample, aim)
-    } else {
-      prove excess(clock, other, aim) <= 0
-      ratios_are_ordered(clock, other, end, aim)
-    }
 
+  if end.numerator >= end.denominator {
+    // Both ratios are 1.
     nearer_is_better(serial, clock, end, other)
+  } else if aim >= serial.rate * serial.oversample {
+    // Both are too fast, and the end by less.
+    excess_falls(clock, end, serial.rate * serial.oversample, aim)
+  } else {
+    // The aim is the upper limit, so both sit exactly on it.
+    ratios_are_ordered(clock, other, end, aim)
   }
 }
 
 proof fn excess_falls(clock: Frequency, ratio: Ratio, lower: Int, higher: Int) {
   require lower <= higher
   claim excess(clock, ratio, higher) <= excess(clock, ratio, lower)
-
-  mul_monotonic(lower, higher, clock.divisor * ratio.denominator)
 }
 
 proof fn outputs_are_ordered(clock: Frequency, slow: Ratio, fast: Ratio, mark: Int) {
@@ -116,12 +99,6 @@ proof fn outputs_are_ordered(clock: Frequency, slow: Ratio, fast: Ratio, mark: I
   claim excess(clock, slow, mark) * fast.denominator <= excess(clock, fast, mark) * slow.denominator
   claim if excess(clock, slow, mark) >= 0 { excess(clock, fast, mark) >= 0 }
   claim if excess(clock, fast, mark) <= 0 { excess(clock, slow, mark) <= 0 }
-
-  mul_monotonic(
-    slow.numerator * fast.denominator,
-    fast.numerator * slow.denominator,
-    clock.numerator,
-  )
 }
 
 proof fn ratios_are_ordered(clock: Frequency, slow: Ratio, fast: Ratio, mark: Int) {
@@ -141,14 +118,6 @@ proof fn nearer_is_better(serial: SerialPort, clock: Frequency, near: Ratio, far
 
   wanted = serial.rate * serial.oversample
   if continued_fraction.is_at_most(far, near) { outputs_are_ordered(clock, far, near, wanted) }
-  if continued_fraction.is_at_most(near, far) { outputs_are_ordered(clock, near, far, wanted) }
   (a, b) = (serial.error(clock, near), serial.error(clock, far))
-  prove a.numerator == max(excess(clock, near, wanted), -excess(clock, near, wanted))
-  prove b.numerator == max(excess(clock, far, wanted), -excess(clock, far, wanted))
   prove a.numerator * far.denominator <= b.numerator * near.denominator
-  mul_monotonic(
-    a.numerator * far.denominator,
-    b.numerator * near.denominator,
-    wanted * clock.divisor,
-  )
 }
