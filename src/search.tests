@@ -40,3 +40,16 @@ test "a record carries over from one round to the next" {
   expect choose(sample).examined > 3 * batches_per_round
   expect_the_models_choice(sample, each(1, 3))
 }
+
+test "it matches the model at the highest frequencies and the largest divisor" {
+  sample = description.parse("""
+    crystal 49999999999.999
+    divide a bits=2 offset=4294967293 output=0..50GHz
+    multiply b bits=2 offset=4294967293 output=0..50GHz
+    divide c bits=2 offset=65533 output=0..50GHz
+    multiply d bits=2 offset=65533 output=0..50GHz
+    port fast rate=50GHz tolerance=1ppm bits=2/2
+    port odd rate=3333333333.337 oversample=7 tolerance=1% bits=3/4
+    """)
+  expect_the_models_choice(sample, 7)
+}

@@ -1,0 +1,45 @@
+#!/bin/sh
+# Runs the built program, $PROGRAM, on descriptions that are large in each way that one can be.
+set -eu
+
+expect_line() {
+  grep -q -- "$1" out || { echo "expected '$1', but got: $(tail -n 12 out)"; exit 1; }
+}
+
+# Tens of millions of shared settings.
+"$PROGRAM" > out <<'END'
+crystal 25MHz
+divide prediv bits=8 output=100kHz..25MHz
+multiply pll bits=14 output=400MHz..1.6GHz
+divide post bits=6 offset=1 output=20MHz..200MHz
+port a rate=115201 oversample=16 bits=8/16 tolerance=50ppm
+port b rate=74881.3 oversample=16 bits=8/16 tolerance=50ppm
+port c rate=31253 oversample=16 bits=8/16 tolerance=1%
+port d rate=10417.007 oversample=8 bits=8/16 tolerance=100ppm
+END
+expect_line 'The worst error is 0.004259 ppm, the smallest from 64,770,150 shared settings'
+
+# The highest frequencies, the largest divisor and the widest registers, all at once.
+"$PROGRAM" > out <<'END'
+crystal 49999999999.999
+divide a bits=32 offset=1 factors=4294967290..4294967296 output=0..50GHz
+multiply b bits=32 offset=1 factors=4294967280..4294967296 output=0..50GHz
+divide c bits=16 offset=1 factors=65530..65536 output=0..50GHz
+multiply d bits=16 offset=1 factors=65520..65536 output=0..50GHz
+port x rate=31415926535.897 tolerance=1ppm bits=32/32
+port y rate=2718281828.459 oversample=7 tolerance=1ppm bits=32/32
+END
+# These answers were worked out separately, with Python's fractions.
+expect_line 'the smallest from 9,604 shared settings'
+expect_line '^x  *M=2266472389 N=3606817519 '
+expect_line '^y  *M=1501279816 N=3944507029 '
+
+# A hundred thousand stages, and as many ports.
+awk 'BEGIN {
+  print "crystal 25MHz"
+  for (i = 0; i < 100000; i++) print "multiply s" i " bits=1 output=0..1GHz"
+  print "multiply pll bits=6 output=0..2GHz"
+  for (i = 0; i < 100000; i++) print "port p" i " rate=" 100000 + i " bits=16/24 tolerance=1ppm"
+}' | "$PROGRAM" > out
+expect_line 'the smallest from 63 shared settings'
+[ "$(grep -c ' ok$' out)" = 100000 ]
