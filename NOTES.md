@@ -11,3 +11,10 @@
 4. No shared setting that was examined has a smaller worst error than the plan that I'm given.
 5. A port outside its tolerance is always flagged, by however little it misses, and one inside it never is.
 6. The rates and errors that I read are the ones that the printed register values give.
+
+## Other rules
+- Of shared settings with the same worst error, the one with the fewest flagged ports wins, and then the one with the lowest register values, first stage first.
+- Of two dividers with the same error, a port gets the slower. M and N are in lowest terms.
+- A port's limits come before its rate. If the wanted rate is out of reach, the port gets the nearest allowed divider, and is flagged if that misses its tolerance.
+- A shared setting that leaves some port with no allowed divider counts as examined, and is never chosen.
+- Only a description's first mistake is reported. A number with too many decimal places is refused, and never rounded.

@@ -66,6 +66,13 @@ test "input that can't be used exits with 2" with scenarios {
   })
 }
 
+test "--help shows the format, and an unknown option exits with 2" with scenarios {
+  with_tool(() => {
+    expect run_command("--help").stdout.contains("crystal 25MHz")
+    expect run_command("--fast").exit_code == 2
+  })
+}
+
 test "limits that no setting meets exit with 3" with scenarios {
   with_tool(() => {
     expect run_command("", input: small.replace("2MHz..6MHz", "8MHz..9MHz"))
