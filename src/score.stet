@@ -94,6 +94,8 @@ pub fn best_clock(ports: [SerialPort], clocks: [Frequency], record: Score?) -> W
 
 // Whether no divider brings the port within this error.
 fn misses(serial: SerialPort, clock: Frequency, error: Fraction) -> Bool {
+  claim result == not (serial.tune(clock) is some(best) and fraction.is_at_most(best.error, error))
+
   tuning = serial.tune(clock) else return true
   error.is_less(tuning.error)
 }
