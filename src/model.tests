@@ -1,5 +1,5 @@
-// A slow and obvious planner, for tests to compare with. It tries every value of every register, in
-// big integers, and calls none of the program's functions.
+// A slow and obvious planner, for tests to compare with. It tries every shared setting, in big
+// integers, and calls none of the program's functions.
 import big { Integer }
 import ./frequency { Limits }
 import ./serial { SerialPort }
@@ -27,25 +27,67 @@ pub data Divider { numerator: Int, denominator: Int, error: Exact }
 
 // Of two with the same error it's the slower, in lowest terms.
 pub fn best_divider(serial: SerialPort, clock: Exact) -> Divider? {
+  is_small = serial.capacity.denominator <= 15
+  ratios = if is_small { every_ratio(serial) } else { nearest_ratios(serial, clock) }
+  best_among(serial, clock, ratios)
+}
+
+pub fn best_among(serial: SerialPort, clock: Exact, ratios: [(Int, Int)]) -> Divider? {
   var best: Divider? = none
-  for denominator in 1..=Int(serial.capacity.denominator) {
-    for numerator in 1..=min(denominator, Int(serial.capacity.numerator)) {
-      output = clock.times(numerator, denominator)
-      if not output.is_within(serial.limits) { continue }
+  for (numerator, denominator) in ratios {
+    output = clock.times(numerator, denominator)
+    if numerator == 0 or not output.is_within(serial.limits) { continue }
 
-      share = output.times(1, serial.oversample).times(1, serial.rate)
-      error = Exact { top: share.top.sub(share.bottom).abs(), bottom: share.bottom }
-      if best is some(known) {
-        order = error.compare(known.error)
-        is_slower = numerator * known.denominator < known.numerator * denominator
-        if order > 0 or (order == 0 and not is_slower) { continue }
-      }
-
-      best = Divider { numerator, denominator, error }
+    share = output.times(1, serial.oversample).times(1, serial.rate)
+    error = Exact { top: share.top.sub(share.bottom).abs(), bottom: share.bottom }
+    if best is some(known) {
+      order = error.compare(known.error)
+      is_slower = i128(numerator) * known.denominator < i128(known.numerator) * denominator
+      if order > 0 or (order == 0 and not is_slower) { continue }
     }
+
+    best = Divider { numerator, denominator, error }
   }
 
   best
+}
+
+pub fn every_ratio(serial: SerialPort) -> List<(Int, Int)> {
+  var ratios = List<(Int, Int)>()
+  for denominator in 1..=Int(serial.capacity.denominator) {
+    for numerator in 1..=min(denominator, Int(serial.capacity.numerator)) {
+      ratios.push((numerator, denominator))
+    }
+  }
+
+  ratios
+}
+
+// Wide registers have too many values to try. This closes in on the best output from both sides, by
+// adding one side's terms to the other's for as long as that fits and doesn't pass it.
+pub fn nearest_ratios(serial: SerialPort, clock: Exact) -> List<(Int, Int)> {
+  aim = exact(min(max(serial.rate * serial.oversample, serial.limits.low), serial.limits.high))
+  var ends = [(0, 1), (1, 1)], has_moved = true
+  while has_moved {
+    has_moved = false
+    for (side, too_far) in [(0, 1), (1, -1)] {
+      var stride = 1
+      while stride > 0 {
+        m = ends[side].0 + stride * ends[1 - side].0
+        n = ends[side].1 + stride * ends[1 - side].1
+        fits = m <= serial.capacity.numerator and n <= serial.capacity.denominator
+        if fits and clock.times(m, n).compare(aim) != too_far {
+          ends[side] = (m, n)
+          has_moved = true
+          stride *= 2
+        } else {
+          stride /= 2
+        }
+      }
+    }
+  }
+
+  [ends[0], ends[1]]
 }
 
 pub data Setting { factors: List<Int>, clock: Exact }
@@ -57,10 +99,7 @@ pub fn settings(tree: Tree, depth: Int) -> List<Setting> {
   stage = tree.stages[depth - 1]
   var found = List<Setting>()
   for before in settings(tree, depth - 1) {
-    for register in 0..1 << stage.bits {
-      factor = register + stage.offset
-      if factor < stage.factors.first or factor > stage.factors.last { continue }
-
+    for factor in stage.factors.first..=stage.factors.last {
       clock = match stage.operation {
         :multiply => before.clock.times(factor, 1)
         :divide => before.clock.times(1, factor)

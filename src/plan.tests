@@ -3,7 +3,7 @@ import ./model { exact }
 import ./samples
 
 test "a plan for any allowed setting is the model's" (seed: u64) {
-  sample = samples.small_tree(seed)
+  sample = each(samples.small_and_wide(seed))
   for setting in model.settings(sample, sample.stages.size).first_items(8) {
     found = Plan.of(sample, setting.factors.map(factor => Factor(factor)))
     expected = model.outcome(sample, setting) else {
@@ -17,6 +17,8 @@ test "a plan for any allowed setting is the model's" (seed: u64) {
       output = setting.clock.times(divider.numerator, divider.denominator)
       wanted = exact(sample.ports[at].rate * sample.ports[at].oversample)
       part = plan.ports[at]
+      expect part.ratio.numerator == divider.numerator
+      expect part.ratio.denominator == divider.denominator
       expect exact(part.output.numerator, part.output.denominator).compare(output) == 0
       expect part.is_slow == (output.compare(wanted) < 0)
     }

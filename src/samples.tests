@@ -1,12 +1,16 @@
-// Trees for generated tests. They're small enough for the model to try every register value, and
-// their numbers are close enough together to tie, and to land on limits.
+// Trees for generated tests.
 import random
 import ./continued_fraction { Capacity }
-import ./frequency { Limits }
+import ./frequency { Frequency, Limits, max_divisor, max_millihertz }
+import ./model
 import ./serial { SerialPort }
-import ./stage { Factors, Stage }
+import ./stage { Factors, Operation, Stage }
 import ./tree { Tree }
 
+pub fn small_and_wide(seed: u64) -> List<Tree> { [small_tree(seed), wide_tree(seed)] }
+
+// It's small enough for the model to try every register value, and its numbers are close enough
+// together to tie, and to land on limits.
 pub fn small_tree(seed: u64) -> Tree {
   var rng = random.new(seed)
   unit = if rng.below(2) == 0 { 1 } else { 100_000_000_003 }
@@ -48,4 +52,115 @@ fn small_port(edit rng: random.Rng, name: Str, unit: Int) -> SerialPort {
 fn small_limits(edit rng: random.Rng, unit: Int, widest: Int) -> Limits {
   low = rng.below(16)
   Limits { low: low * unit, high: (low + 1 + rng.below(widest)) * unit }
+}
+
+// Its numbers are of every size that README.md allows, and are often at its bounds. Each stage's
+// factors are within `spread` of one that keeps to its limits, so some setting is always allowed.
+pub fn wide_tree(seed: u64, spread: Int = 1) -> Tree {
+  var rng = random.new(seed)
+  is_extreme = rng.below(4) == 0
+  crystal = if is_extreme { max_millihertz - rng.below(2) } else { up_to(edit rng, max_millihertz) }
+  var chain = Chain { clock: Frequency { numerator: crystal, divisor: 1 }, is_extreme }
+  var stages = List<Stage>(), ports = List<SerialPort>()
+  for at in 0..if is_extreme { 4 } else { rng.below(5) } {
+    divides = if is_extreme { at % 2 == 0 } else { rng.below(2) == 0 }
+    operation: Operation = if divides { :divide } else { :multiply }
+    stages.push(chain.add_stage(edit rng, "s{at}", operation, spread))
+  }
+
+  for at in 0..=rng.below(3) { ports.push(wide_port(edit rng, "p{at}", chain.clock)) }
+  Tree { crystal, stages, ports }
+}
+
+// One allowed setting's output so far, and how much more the chain's dividers may divide by. An
+// extreme chain comes back to 50 GHz after dividing by 2^48, so its numerator is the largest.
+type Chain { clock: Frequency, is_extreme: Bool, room: Int = max_divisor }
+
+const largest_offset = (1 << 32) - 1
+
+fn Chain.add_stage(
+  edit self,
+  edit rng: random.Rng,
+  name: Str,
+  operation: Operation,
+  spread: Int,
+) -> Stage {
+  most = match operation {
+    :multiply => i128(max_millihertz) * @clock.divisor / @clock.numerator
+    :divide => i128(@room)
+  }
+
+  largest = Int(min(most, 2 * largest_offset))
+  factor = if @is_extreme { min(largest, 1 << 32) } else { up_to(edit rng, largest) }
+  bits = if factor > largest_offset { 32 } else { up_to(edit rng, 32) }
+  (least_offset, most_offset) = (max(factor - (1 << bits) + 1, 0), min(factor, largest_offset))
+  offset = most_offset + 1 - up_to(edit rng, most_offset - least_offset + 1)
+  var last = min(factor + spread, offset + (1 << bits) - 1)
+  match operation {
+    :multiply => @clock.numerator *= factor
+    :divide => {
+      last = if @is_extreme { factor } else { min(last, @room) }
+      @room /= last
+      @clock.divisor *= factor
+    }
+  }
+
+  Stage {
+    name,
+    operation,
+    bits,
+    offset: u32(offset),
+    factors: Factors { first: max(factor - spread, max(offset, 1)), last },
+    limits: limits_around(edit rng, @clock),
+  }
+}
+
+fn wide_port(edit rng: random.Rng, name: Str, clock: Frequency) -> SerialPort {
+  // Most ports want a rate that's below the clock's.
+  in_reach = max(Int(clock.numerator / clock.divisor), 1)
+  wanted = up_to(edit rng, if rng.below(4) == 0 { max_millihertz } else { in_reach })
+  oversample = if rng.below(2) == 0 { 1 } else { up_to(edit rng, wanted) }
+  SerialPort {
+    name,
+    rate: wanted / oversample,
+    oversample,
+    tolerance: up_to(edit rng, serial.parts_per_whole + 1) - 1,
+    capacity: Capacity {
+      numerator: u32((1 << up_to(edit rng, 32)) - 1),
+      denominator: u32((1 << up_to(edit rng, 32)) - 1),
+    },
+    limits: limits_around(edit rng, Frequency { numerator: up_to(edit rng, in_reach), divisor: 1 }),
+  }
+}
+
+fn limits_around(edit rng: random.Rng, center: Frequency) -> Limits {
+  if rng.below(2) == 0 { return frequency.no_limits }
+
+  below = Int(center.numerator / center.divisor)
+  above = if center.numerator % center.divisor == 0 { below } else { below + 1 }
+  Limits {
+    low: below + 1 - up_to(edit rng, below + 1),
+    high: above - 1 + up_to(edit rng, max_millihertz - above + 1),
+  }
+}
+
+// Draws from 1 to `most`. It favors the top of that range, round numbers, and few digits.
+fn up_to(edit rng: random.Rng, most: Int) -> Int {
+  number = rng.between(1, most)
+  match rng.below(4) {
+    0 => max(most - rng.below(2), 1)
+    1 => number - number % 10.pow(rng.below("{number}".size))
+    2 => max(number >> rng.below(most.to_radix(2).size), 1)
+    else => number
+  }
+}
+
+test "wide trees reach the bounds, and most of them have a plan" {
+  trees = List.filled_by(300, seed => wide_tree(u64(seed)))
+  settings = trees.flat_map(sample => model.settings(sample, sample.stages.size))
+  expect settings.any(setting => setting.clock.bottom.to_int() == max_divisor)
+  expect settings.any(setting => setting.clock.top.magnitude.bit_length() == 94)
+  expect trees.any(sample => sample.stages.any(part => part.factors.last > 1 << 32))
+  expect trees.any(sample => sample.ports.any(part => part.capacity.numerator == u32.max_value()))
+  expect trees.first_items(40).count(sample => model.best_outcome(sample) is not none) > 20
 }

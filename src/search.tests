@@ -26,7 +26,7 @@ fn expect_the_models_choice(sample: Tree, batch_size: BatchSize) {
 }
 
 test "it chooses the model's setting, whatever the batch size" (seed: u64, batch_size: SmallBatch) {
-  expect_the_models_choice(samples.small_tree(seed), batch_size)
+  expect_the_models_choice(each(samples.small_and_wide(seed)), batch_size)
 }
 
 test "a record carries over from one round to the next" {

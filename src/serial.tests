@@ -74,7 +74,12 @@ test "it finds the model's divider" (
 
   input = Frequency { numerator: i128(clock.0 * 7 * unit) * spare, divisor: divisor * spare }
 
-  expected = model.best_divider(serial, exact(input.numerator, input.divisor)) else {
+  // The model's shortcut for wide registers has to agree with trying every ratio.
+  source = exact(input.numerator, input.divisor)
+  best = model.best_among(serial, source, model.every_ratio(serial))
+  expect model.best_among(serial, source, model.nearest_ratios(serial, source)) == best
+
+  expected = best else {
     expect serial.tune(input) is none
     return
   }
