@@ -1,3 +1,6 @@
+import ./samples
+import ./writer
+
 const sample = """
   # A comment, and then a blank line.
 
@@ -50,6 +53,12 @@ test "every field is read, and those left out have their defaults" {
   }
 }
 
+test "a tree is read back the same, however it's written" (seed: u64, style: u64) {
+  whole_registers = samples.wide_tree(seed, spread: 1 << 33)
+  drawn = each(samples.small_and_wide(seed) + [whole_registers])
+  expect parse(writer.describe(drawn, style)) == drawn
+}
+
 test "a stage with no offset never has a factor of zero" {
   parsed = parse(sample.replace("factors=16..200", ""))
   expect parsed.stages[0].factors == Factors { first: 1, last: 255 }
@@ -98,6 +107,24 @@ test "a number that's out of range is refused, and named" {
     ("bits=1/32", "bits=32"),
   )
   expect mistake_after(before, after).contains(": {after}: expected ")
+}
+
+test "each bound is accepted, and one step past it is refused" {
+  (before, bound, past) = each(
+    ("crystal 25MHz", "crystal 50GHz", "crystal 50.000000000001GHz"),
+    ("crystal 25MHz", "crystal 0.001", "crystal 0.0009"),
+    ("0..200MHz", "0..50GHz", "0..50000000.000001kHz"),
+    ("offset=1", "offset=4294967295", "offset=4294967296"),
+    ("offset=1", "offset=5 factors=5..9", "offset=5 factors=4..9"),
+    ("offset=1", "offset=5 factors=9..12", "offset=5 factors=9..13"),
+    ("bits=8/16", "bits=32/16", "bits=33/16"),
+    ("bits=8/16", "bits=8/32", "bits=8/33"),
+    ("rate=115200", "rate=3125MHz", "rate=3125000000.001"),
+    ("tolerance=2%", "tolerance=100%", "tolerance=1000000.000001ppm"),
+    ("tolerance=2%", "tolerance=0.0000000001%", "tolerance=0.00000000009%"),
+  )
+  expect mistake_after(before, bound) == "accepted"
+  expect mistake_after(before, past) != "accepted"
 }
 
 test "dividers too wide for exact arithmetic are refused" {
