@@ -17,4 +17,5 @@
 - Of two dividers with the same error, a port gets the slower. M and N are in lowest terms.
 - A port's limits come before its rate. If the wanted rate is out of reach, the port gets the nearest allowed divider, and is flagged if that misses its tolerance.
 - A shared setting that leaves some port with no allowed divider counts as examined, and is never chosen.
+- A frequency or a rate that's exactly halfway between two printed decimals is rounded to the even one.
 - Only a description's first mistake is reported. A number with too many decimal places is refused, and never rounded.

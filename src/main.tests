@@ -1,5 +1,10 @@
 // These tests run the real main on a simulated machine.
+import random
 import server/scenarios { CommandResult, run_command, start_command }
+import ./model
+import ./model_report
+import ./samples
+import ./writer
 
 const small = """
   crystal 1MHz
@@ -36,6 +41,40 @@ test "it prints the plan for a file, or for standard input" with scenarios {
     expect run_command("tree") == CommandResult { stdout }
     expect run_command("", input: small) == CommandResult { stdout }
     expect run_command("-", input: small) == CommandResult { stdout }
+  })
+}
+
+fn expect_the_models_report(sample: Tree, printed: CommandResult) {
+  best = model.best_outcome(sample) else {
+    expect printed == refusal(3, why_no_plan(sample))
+    return
+  }
+
+  lines = printed.stdout.lines().map(line => line.words().list().join(" "))
+  expect lines == model_report.lines(sample, best)
+  expect printed.exit_code == if best.flags.has(true) { 1 } else { 0 }
+  expect printed.stderr == ""
+}
+
+fn why_no_plan(sample: Tree) -> Text {
+  for at, part in sample.stages {
+    if model.settings(sample, at + 1).is_empty() {
+      return "no setting keeps {part.name} within its limits"
+    }
+  }
+
+  "no shared setting lets every port's output stay within its limits"
+}
+
+test "from a description's text, every printed word is the model's" (seed: u64) with scenarios {
+  var rng = random.new(seed)
+  with_tool(() => {
+    for _ in 0..5 {
+      for sample in samples.small_and_wide(rng.next()) {
+        printed = run_command("", input: writer.describe(sample, rng.next()))
+        expect_the_models_report(sample, printed)
+      }
+    }
   })
 }
 

@@ -24,6 +24,13 @@ test "a slow rate has a minus sign, and an exact one has none" {
     == "a 0.5 0.500 1/2 0.000000 0 ok"
 }
 
+test "a rate that's halfway between two decimals is rounded to the even one" {
+  expect row_for("crystal 0.003\nport a rate=0.001 oversample=2 tolerance=50% bits=1/1")
+    == "a 0.001 0.002 3/2000 +500000.000000 500000 ok"
+  expect row_for("crystal 0.005\nport a rate=0.002 oversample=2 tolerance=50% bits=1/1")
+    == "a 0.002 0.002 1/400 +250000.000000 500000 ok"
+}
+
 // Reads "12", "100/3" or "4.25".
 fn number(text: Str) -> Exact {
   (top, bottom) = text.cut('/')
