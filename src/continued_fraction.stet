@@ -25,6 +25,8 @@ pub spec fn is_at_most(a: Ratio, b: Ratio) -> Bool {
 // one end of the bracket to the next convergent. When the registers have no room for that, the end
 // goes as far as they allow, to a semiconvergent.
 pub fn bracket(target: Target, capacity: Capacity) -> Bracket {
+  claim never panics
+  claim terminates
   claim capacity.holds(result.below) and capacity.holds(result.above)
   claim result.below.numerator * target.denominator <= target.numerator * result.below.denominator
   claim target.numerator * result.above.denominator <= result.above.numerator * target.denominator

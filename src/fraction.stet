@@ -11,6 +11,7 @@ pub type Magnitude = i128 where 0 <= it < limb_base * limb_base
 pub data Fraction { numerator: Magnitude, denominator: Magnitude } where denominator > 0
 
 pub fn Fraction.is_less(self, other: Fraction) -> Bool {
+  claim never panics
   claim result == (@numerator * other.denominator < other.numerator * @denominator)
 
   // Most trees never need more than one limb.

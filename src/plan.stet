@@ -60,6 +60,7 @@ pub fn Plan.of(tree: Tree, factors: [Factor]) -> Plan? {
 pub fn Plan.flagged_count(self) -> Size { @ports.count(part => part.is_flagged) }
 
 fn PortPlan.of(part: SerialPort, clock: Frequency) -> PortPlan? {
+  claim never panics
   claim if result is some(plan) { is_right_port(part, clock, plan) }
 
   tuning = try part.tune(clock)

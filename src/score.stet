@@ -15,6 +15,8 @@ pub fn Score.beats(self, record: Score?) -> Bool {
 
 // It's none if some port has no allowed divider.
 pub fn Score.of(ports: [SerialPort], clock: Frequency) -> Score? {
+  claim never panics
+  claim terminates
   claim (result is not none) == every serial in ports { serial.tune(clock) is not none }
   claim if result is some(score) {
     every serial in ports { not misses(serial, clock, score.worst_error) }
@@ -50,6 +52,8 @@ pub data Winner { at: Size, score: Score }
 // Returns the first clock with the best score, or none if no clock beats `record`.
 pub fn best_clock(ports: [SerialPort], clocks: [Frequency], record: Score?) -> Winner? {
   require ports.size > 0
+  claim never panics
+  claim terminates
   claim if result is some(found) {
     found.at < clocks.size and Score.of(ports, clocks[found.at]) == found.score
   }

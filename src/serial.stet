@@ -66,6 +66,8 @@ pub fn SerialPort.is_flagged(self, error: Fraction) -> Bool {
 // Returns the allowed divider with the smallest error, or the slower of two that tie. It's none if
 // no divider is allowed.
 pub fn SerialPort.tune(self, clock: Frequency) -> Tuning? {
+  claim never panics
+  claim terminates
   claim if result is some(best) {
     @allows(clock, best.ratio) and best.error == @error(clock, best.ratio)
   }

@@ -38,6 +38,7 @@ pub spec fn allows(stage: Stage, input: Frequency, factor: Int) -> Bool {
 
 // The allowed factors are always consecutive, so two divisions find them all.
 pub fn Stage.allowed_factors(self, input: Frequency) -> Factors? {
+  claim never panics
   claim every factor: Factor {
     allows(self, input, factor) == (result is some(found) and found.first <= factor <= found.last)
   }
