@@ -3,6 +3,7 @@ import ./continued_fraction { Ratio }
 import ./fraction { Fraction }
 import ./frequency { Frequency }
 import ./serial { SerialPort }
+import ./setting
 import ./stage { Factor, Stage }
 import ./tree { Tree }
 
@@ -23,6 +24,16 @@ pub data Plan { stages: List<StagePlan>, ports: List<PortPlan> }
 // a factor isn't allowed, or a port has no allowed divider.
 pub fn Plan.of(tree: Tree, factors: [Factor]) -> Plan? {
   require factors.size == tree.stages.size
+  claim never panics
+
+  // Nothing is refused without cause.
+  claim (result is not none)
+    == (setting.output(tree, factors) is some(clock)
+      and every part in tree.ports { part.tune(clock) is not none })
+  claim if result is some(plan) {
+    setting.output(tree, factors) == input_to(tree, plan.stages, plan.stages.size)
+  }
+
   claim if result is some(plan) {
     plan.stages.size == tree.stages.size and plan.ports.size == tree.ports.size
   }
@@ -43,10 +54,13 @@ pub fn Plan.of(tree: Tree, factors: [Factor]) -> Plan? {
   var stages = List<StagePlan>(), clock = tree.source()
   for at, part in tree.stages {
     invariant stages.size == at and clock == input_to(tree, stages, at)
+    invariant setting.output(tree, factors[..at]) == clock
 
+    proof setting.start_is_allowed(tree, factors, at + 1)
     factor = factors[at]
     allowed = try part.allowed_factors(clock)
     if not allowed.first <= factor <= allowed.last { return none }
+    proof tree.divisor_fits(at, clock.divisor, factor)
     clock = part.output(clock, factor)
     stages.push(StagePlan { register: part.register(factor), factor, output: clock })
   }
@@ -61,6 +75,7 @@ pub fn Plan.flagged_count(self) -> Size { @ports.count(part => part.is_flagged) 
 
 fn PortPlan.of(part: SerialPort, clock: Frequency) -> PortPlan? {
   claim never panics
+  claim (result is none) == (part.tune(clock) is none)
   claim if result is some(plan) { is_right_port(part, clock, plan) }
 
   tuning = try part.tune(clock)
