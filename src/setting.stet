@@ -34,3 +34,78 @@ pub proof fn start_is_allowed(tree: Tree, factors: [Factor], count: Int) {
 
   if count < factors.size { start_is_allowed(tree, factors[..factors.size - 1], count) }
 }
+
+// Every allowed setting, in order of their register values, first stage first.
+pub spec fn all(tree: Tree) -> [[Factor]] { completions(tree, [], 1) }
+
+// The allowed settings that begin with `start`, and whose next factor is at least `least`.
+pub spec fn completions(tree: Tree, start: [Factor], least: Int) -> [[Factor]] {
+  decreases (tree.stages.size - start.size, (1 << 33) - least)
+
+  if start.size >= tree.stages.size {
+    return if is_allowed(tree, start) { [start] } else { [] }
+  }
+
+  if not 1 <= least < 1 << 33 { return [] }
+  longer = start + [Factor(least)]
+  rest = completions(tree, start, least + 1)
+  if output(tree, longer) is none { rest } else { completions(tree, longer, 1) + rest }
+}
+
+pub proof fn all_are_listed(tree: Tree, factors: [Factor]) {
+  claim all(tree).has(factors) == is_allowed(tree, factors)
+
+  if is_allowed(tree, factors) { is_listed(tree, factors, 0, 1) }
+  only_allowed(tree, [], 1, factors)
+}
+
+proof fn only_allowed(tree: Tree, start: [Factor], least: Int, factors: [Factor]) {
+  claim if completions(tree, start, least).has(factors) { is_allowed(tree, factors) }
+  decreases (tree.stages.size - start.size, (1 << 33) - least)
+
+  if start.size < tree.stages.size and 1 <= least < 1 << 33 {
+    only_allowed(tree, start + [Factor(least)], 1, factors)
+    only_allowed(tree, start, least + 1, factors)
+  }
+}
+
+proof fn is_listed(tree: Tree, factors: [Factor], at: Int, least: Int) {
+  require is_allowed(tree, factors), 0 <= at <= factors.size
+  require 1 <= least, if at < factors.size { least <= factors[at] }
+  claim completions(tree, factors[..at], least).has(factors)
+  decreases (factors.size - at, (1 << 33) - least)
+
+  if at < factors.size {
+    if least < factors[at] {
+      is_listed(tree, factors, at, least + 1)
+    } else {
+      start_is_allowed(tree, factors, at + 1)
+      prove factors[..at] + [Factor(least)] == factors[..at + 1]
+      is_listed(tree, factors, at + 1, 1)
+    }
+  }
+}
+
+// Factors that the next stage can't use begin no setting.
+pub proof fn skip_factors(tree: Tree, start: [Factor], input: Frequency, from: Int, to: Int) {
+  require start.size < tree.stages.size, output(tree, start) == input, 1 <= from <= to <= 1 << 33
+  require every factor: Factor {
+    if from <= factor < to { not stage.allows(tree.stages[start.size], input, factor) }
+  }
+
+  claim completions(tree, start, from) == completions(tree, start, to)
+  decreases to - from
+
+  if from < to {
+    one_more(tree, start, input, Factor(from))
+    skip_factors(tree, start, input, from + 1, to)
+  }
+}
+
+pub proof fn one_more(tree: Tree, start: [Factor], input: Frequency, factor: Factor) {
+  require start.size < tree.stages.size, output(tree, start) == input
+  claim (output(tree, start + [factor]) is not none)
+    == stage.allows(tree.stages[start.size], input, factor)
+
+  prove (start + [factor])[..start.size] == start
+}
