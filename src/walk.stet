@@ -1,6 +1,9 @@
 // Visits each shared setting that keeps every stage within its limits. It counts like an odometer:
 // the last stage's factor changes fastest.
+part proofs/walk
+
 import ./frequency { Frequency }
+import ./setting
 import ./stage { Factor }
 import ./tree { Tree }
 
@@ -14,33 +17,94 @@ pub data Blocked { stage: Size }
 
 // Returns a walk that's at the first setting.
 pub fn Walk.start(tree: Tree) -> Walk {
+  claim never panics
+  claim fails == (setting.all(tree).size == 0)
+  claim if succeeds { result.position(tree) == 0 }
+  claim if fails Blocked(blocked) { blocked.stage < tree.stages.size }
+
   var walk = Walk {}
+  prove factors_of(walk.levels) == []
   if not walk.fill(tree) { fail Blocked { stage: walk.furthest_stage } }
+  proof at_setting(tree, walk.levels)
   walk
 }
 
-pub fn Walk.factors(self) -> List<Factor> { @levels.map(level => level.factor) }
+// Where the walk is in `setting.all(tree)`. It's none if the walk is over, or is another tree's.
+pub spec fn Walk.position(self, tree: Tree) -> Int? {
+  opaque
+
+  claim if result is some(at) { 0 <= at < setting.all(tree).size }
+
+  at = setting.all(tree).size - ahead(tree, @levels).size
+  is_at_setting = is_path(tree, @levels) and @levels.size == tree.stages.size
+  if is_at_setting
+      and 0 <= at < setting.all(tree).size
+      and ahead(tree, @levels) == setting.all(tree)[at..] {
+    at
+  } else {
+    none
+  }
+}
+
+pub fn Walk.factors(self, tree: Tree) -> List<Factor> {
+  claim if @position(tree) is some(at) { result == setting.all(tree)[at] }
+
+  proof if @position(tree) is not none { at_setting(tree, @levels) }
+  @levels.map(level => level.factor)
+}
 
 // Returns the output of the last stage that has a factor.
 pub fn Walk.clock(self, tree: Tree) -> Frequency {
+  proved require @position(tree) is not none
+  claim never panics
+  claim if @position(tree) is some(at) { setting.output(tree, setting.all(tree)[at]) == result }
+
+  proof at_setting(tree, @levels)
+  @output(tree)
+}
+
+// Returns the output of the last stage that has a factor.
+fn Walk.output(self, tree: Tree) -> Frequency {
+  proved require is_path(tree, @levels)
+  claim never panics
+  claim setting.output(tree, factors_of(@levels)) == result
+
   level = @levels.last() else return tree.source()
+  proof last_level(tree, @levels)
+  proof tree.divisor_fits(@levels.size - 1, level.input.divisor, level.factor)
+  prove factors_of(@levels)[..@levels.size - 1] == factors_of(@levels[..@levels.size - 1])
   tree.stages[@levels.size - 1].output(level.input, level.factor)
 }
 
 // Moves on by `count` settings, and passes over a run of the last stage's factors in one step.
 // Returns false if there weren't that many, and then the walk is over.
 pub fn Walk.advance(edit self, tree: Tree, count: Size = 1) -> Bool {
+  proved require count > 0 and @position(tree) is not none
+  spec target = ((old self).position(tree) else 0) + count
+  claim never panics
+  claim result == (target < setting.all(tree).size)
+  claim if result { @position(tree) == target }
+
   var left = count
+  proof at_setting(tree, @levels)
   while edit @levels.last() is some(level) {
+    invariant is_path(tree, @levels) and @levels.size == tree.stages.size
+    invariant 0 <= left <= target and target - left <= setting.all(tree).size
+    invariant ahead(tree, @levels) == setting.all(tree)[target - left..]
+    invariant if @levels.size == 0 { left > 0 }
+
+    spec before = @levels
     rest_of_run = level.last_factor - level.factor
+    proof leave_run(tree, before, rest_of_run)
     if left <= rest_of_run {
       level.factor += left
+      proof pass_over(tree, before, @levels, left)
       return true
     }
 
     left -= rest_of_run + 1
     _ = @levels.pop()
-    if not (@carry() and @fill(tree)) { break }
+    if not (@carry(tree) and @fill(tree)) { break }
   }
 
   false
@@ -48,12 +112,29 @@ pub fn Walk.advance(edit self, tree: Tree, count: Size = 1) -> Bool {
 
 // Gives each remaining stage its first allowed factor, and backs up from one that has none.
 fn Walk.fill(edit self, tree: Tree) -> Bool {
+  proved require is_path(tree, @levels)
+  claim never panics
+  claim if result {
+    is_path(tree, @levels)
+      and @levels.size == tree.stages.size
+      and ahead(tree, @levels) == ahead(tree, old @levels)
+  } else {
+    ahead(tree, old @levels).size == 0
+      and @furthest_stage <= max(old @furthest_stage, tree.stages.size - 1)
+      and tree.stages.size > 0
+  }
+
   while tree.stages.get(@levels.size) is some(next) {
+    invariant is_path(tree, @levels) and ahead(tree, @levels) == ahead(tree, old @levels)
+    invariant @furthest_stage <= max(old @furthest_stage, tree.stages.size - 1)
+
     @furthest_stage = max(@furthest_stage, @levels.size)
-    input = @clock(tree)
-    if next.allowed_factors(input) is some(factors) {
+    input = @output(tree)
+    allowed = next.allowed_factors(input)
+    proof add_level(tree, @levels, input, allowed)
+    if allowed is some(factors) {
       @levels.push(Level { factor: factors.first, last_factor: factors.last, input })
-    } else if not @carry() {
+    } else if not @carry(tree) {
       return false
     }
   }
@@ -62,10 +143,24 @@ fn Walk.fill(edit self, tree: Tree) -> Bool {
 }
 
 // Steps the last level that has a factor left, and drops the levels after it.
-fn Walk.carry(edit self) -> Bool {
+fn Walk.carry(edit self, tree: Tree) -> Bool {
+  proved require is_path(tree, @levels)
+  claim never panics
+  claim @furthest_stage == old @furthest_stage
+  claim if result {
+    is_path(tree, @levels) and ahead(tree, @levels) == later(tree, old @levels)
+  } else {
+    later(tree, old @levels).size == 0
+  }
+
   while edit @levels.last() is some(level) {
+    invariant is_path(tree, @levels) and later(tree, @levels) == later(tree, old @levels)
+
+    spec before = @levels
+    proof last_level(tree, before)
     if level.factor < level.last_factor {
       level.factor += 1
+      proof step_last(tree, before, @levels)
       return true
     }
 

@@ -15,7 +15,7 @@ test "it visits the model's settings in order, at any stride" (seed: u64, stride
   expect not expected.is_empty()
   for at in 0..expected.size by stride {
     clock = walk.clock(sample)
-    expect walk.factors() == expected[at].factors
+    expect walk.factors(sample) == expected[at].factors
     expect exact(clock.numerator, clock.divisor).compare(expected[at].clock) == 0
     expect walk.advance(sample, stride) == (at + stride < expected.size)
   }
