@@ -8,6 +8,8 @@ pub data Score { worst_error: Fraction, flagged: Size }
 
 // Any score beats no record. The count of flagged ports only settles a tie.
 pub fn Score.beats(self, record: Score?) -> Bool {
+  claim result == outranks(self, record)
+
   other = record else return true
   if other.worst_error.is_less(@worst_error) { return false }
   @worst_error.is_less(other.worst_error) or @flagged < other.flagged
@@ -28,9 +30,17 @@ pub fn Score.of(ports: [SerialPort], clock: Frequency) -> Score? {
     }
   }
 
+  claim if result is some(score) {
+    score.flagged == ports.count(serial => is_flagged_at(serial, clock))
+  }
+
+  claim if result is some(score) and score.worst_error.numerator == 0 { score.flagged == 0 }
+
   var worst_error = Fraction { numerator: 0, denominator: 1 }, flagged = 0
   for at, serial in ports {
     invariant every i in 0..at { not misses(ports[i], clock, worst_error) }
+    invariant flagged == ports[..at].count(serial => is_flagged_at(serial, clock))
+    invariant if worst_error.numerator == 0 { flagged == 0 }
 
     error = (try serial.tune(clock)).error
     if worst_error.is_less(error) { worst_error = error }
@@ -40,8 +50,26 @@ pub fn Score.of(ports: [SerialPort], clock: Frequency) -> Score? {
   Score { worst_error, flagged }
 }
 
+spec fn is_flagged_at(serial: SerialPort, clock: Frequency) -> Bool {
+  serial.tune(clock) is some(tuning) and serial.is_flagged(tuning.error)
+}
+
+// Whether the first has a smaller worst error than the second, or the same with fewer flagged
+// ports.
+pub spec fn outranks(first: Score?, second: Score?) -> Bool {
+  score = first else return false
+  other = second else return true
+  fraction.is_at_most(score.worst_error, other.worst_error)
+    and (not fraction.is_at_most(other.worst_error, score.worst_error)
+      or score.flagged < other.flagged)
+}
+
+pub proof fn ranks_are_ordered(a: Score?, b: Score?, c: Score?) {
+  claim if outranks(a, b) and not outranks(c, b) { outranks(a, c) and not outranks(c, a) }
+}
+
 // Whether the first has a worst error at most the second's. Having no score is worst of all.
-spec fn is_no_worse(first: Score?, second: Score?) -> Bool {
+pub spec fn is_no_worse(first: Score?, second: Score?) -> Bool {
   other = second else return true
   first is some(score) and fraction.is_at_most(score.worst_error, other.worst_error)
 }
@@ -58,12 +86,15 @@ pub fn best_clock(ports: [SerialPort], clocks: [Frequency], record: Score?) -> W
     found.at < clocks.size and Score.of(ports, clocks[found.at]) == found.score
   }
 
-  // Skipping clocks never loses one with a smaller worst error.
+  // Skipping clocks never loses a better one.
   claim every clock in clocks {
-    is_no_worse(if result is some(found) { found.score } else { record }, Score.of(ports, clock))
+    not outranks(Score.of(ports, clock), if result is some(found) { found.score } else { record })
   }
 
-  claim if result is some(found) { is_no_worse(found.score, record) }
+  claim if result is some(found) {
+    outranks(found.score, record)
+      and every i in 0..found.at { outranks(found.score, Score.of(ports, clocks[i])) }
+  }
 
   var winner: Winner? = none, best = record
 
@@ -76,8 +107,11 @@ pub fn best_clock(ports: [SerialPort], clocks: [Frequency], record: Score?) -> W
       found.at < at and Score.of(ports, clocks[found.at]) == found.score
     }
 
-    invariant is_no_worse(best, record)
-    invariant every i in 0..at { is_no_worse(best, Score.of(ports, clocks[i])) }
+    invariant every i in 0..at { not outranks(Score.of(ports, clocks[i]), best) }
+    invariant if winner is some(found) {
+      outranks(found.score, record)
+        and every i in 0..found.at { outranks(found.score, Score.of(ports, clocks[i])) }
+    }
 
     if best is some(known) {
       if misses(ports[hardest], clock, known.worst_error) { continue }
@@ -89,6 +123,14 @@ pub fn best_clock(ports: [SerialPort], clocks: [Frequency], record: Score?) -> W
 
     score = Score.of(ports, clock) else continue
     if not score.beats(best) { continue }
+    prove every i in 0..at {
+      outranks(score, Score.of(ports, clocks[i]))
+        and not outranks(Score.of(ports, clocks[i]), score)
+    } by {
+      ranks_are_ordered(score, best, Score.of(ports, clocks[i]))
+    }
+
+    proof ranks_are_ordered(score, best, record)
     best = score
     winner = Winner { at, score }
   }
