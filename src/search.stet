@@ -1,7 +1,9 @@
 // Searches the shared settings for the one with the smallest worst error.
+part proofs/search
+
 import parallel
 import ./frequency { Frequency }
-import ./score { Score }
+import ./score { Score, outranks }
 import ./setting
 import ./stage { Factor }
 import ./tree { Tree }
@@ -11,8 +13,8 @@ const batches_per_round = 64
 
 pub type BatchSize = Int where 1 <= it <= 1 << 20
 
-// The winning setting has a factor for each stage.
-pub data Choice { factors: List<Factor>, examined: Size }
+// The winning setting has a factor for each stage, and is at `position` in `setting.all`.
+pub data Choice { factors: List<Factor>, examined: Size, position: Size }
 
 // The stages can all stay within their limits, but then some port always has no allowed divider.
 pub data NoDivider {}
@@ -22,12 +24,36 @@ pub data NoDivider {}
 // The batches of a round run on all cores, and each has the record from earlier rounds to beat.
 // Their winners are then compared in order, so the choice is the same on any machine.
 pub fn choose(tree: Tree, batch_size: BatchSize = 4096) -> Choice {
-  var walk = Walk.start(tree), has_more = true, examined = 0
-  var record: Score? = none, factors = List<Factor>()
+  spec settings = setting.all(tree)
+  claim never panics except [too_many_settings]
+  claim terminates
+  claim if succeeds {
+    is_first_best(tree, result.position) and result.factors == settings[result.position]
+  }
+
+  // It only stops early for a setting with no error.
+  claim if succeeds and score_of(tree, result.factors) is some(best) {
+    result.examined
+      == if best.worst_error.numerator == 0 { result.position + 1 } else { settings.size }
+  }
+
+  claim fails == every i in 0..settings.size { score_at(tree, i) is none }
+  claim (fails walk.Blocked(_)) == (settings.size == 0)
+  claim if fails walk.Blocked(blocked) { blocked.stage < tree.stages.size }
+
+  var walk = Walk.start(tree), has_more = true, examined: Size = 0
+  var record: Score? = none, factors = List<Factor>(), position: Size = 0
   while has_more {
-    invariant is_at(tree, walk, has_more, examined) and 0 <= examined <= setting.all(tree).size
+    invariant is_at(tree, walk, has_more, examined) and examined <= settings.size
+    invariant leads(tree, examined, record, position)
+    invariant if record is some(best) {
+      best.worst_error.numerator > 0 and position < settings.size and factors == settings[position]
+    }
+
+    decreases settings.size - examined
 
     spec first = examined
+    spec earlier = record
     var starts = List<Walk>()
     while has_more and starts.size < batches_per_round {
       invariant is_at(tree, walk, has_more, first + starts.size * batch_size)
@@ -37,41 +63,82 @@ pub fn choose(tree: Tree, batch_size: BatchSize = 4096) -> Choice {
       has_more = walk.advance(tree, batch_size)
     }
 
-    batches = parallel.map(starts, start => examine(tree, start, batch_size, record))
+    batches = examine_all(tree, starts, batch_size, record)
     for at, batch in batches {
-      invariant examined == min(first + at * batch_size, setting.all(tree).size)
+      invariant examined == min(first + at * batch_size, settings.size)
+      invariant leads(tree, examined, record, position) and not outranks(earlier, record)
+      invariant if record is some(best) {
+        best.worst_error.numerator > 0
+          and position < settings.size
+          and factors == settings[position]
+      }
 
+      prove starts[at].position(tree) == examined
+      proof merge(tree, examined, earlier, record, position, batch)
+      end = Size.of(examined + batch.size) else too_many_settings()
       if batch.winner is some(winner) and winner.score.beats(record) {
         record = winner.score
+        position = examined + winner.at
         factors = factors_after(tree, starts[at], winner.at)
         if winner.score.worst_error.numerator == 0 {
-          return Choice { factors, examined: examined + winner.at + 1 }
+          proof exact_leads_all(tree, end, winner.score, position)
+          proof leader_is_best(tree, record, position)
+          return Choice { factors, examined: position + 1, position }
         }
       }
 
-      examined += batch.size
+      examined = end
     }
   }
 
+  proof leader_is_best(tree, record, position)
   if record is none { fail NoDivider {} }
-  Choice { factors, examined }
+  Choice { factors, examined, position }
 }
 
-// The walk is at this position, or else it's over and there are no settings from there on.
-spec fn is_at(tree: Tree, walk: Walk, has_more: Bool, position: Int) -> Bool {
-  if has_more { walk.position(tree) == position } else { position >= setting.all(tree).size }
+// It's none if the setting isn't allowed, or leaves some port with no allowed divider.
+pub spec fn score_of(tree: Tree, factors: [Factor]) -> Score? {
+  Score.of(tree.ports, try setting.output(tree, factors))
 }
+
+pub spec fn score_at(tree: Tree, position: Int) -> Score? {
+  score_of(tree, try setting.all(tree).get(position))
+}
+
+// No setting outranks the one at this position, and it outranks all with lower register values.
+pub spec fn is_first_best(tree: Tree, at: Int) -> Bool {
+  score_at(tree, at) is not none
+    and every i in 0..setting.all(tree).size { not outranks(score_at(tree, i), score_at(tree, at)) }
+    and every i in 0..at { outranks(score_at(tree, at), score_at(tree, i)) }
+}
+
+// At the speed in README.md, this would take over 80 years.
+fn too_many_settings() -> never { panic("more than 2^56 shared settings were examined") }
 
 data Batch { size: Size, winner: score.Winner? }
+
+fn examine_all(tree: Tree, starts: [Walk], count: BatchSize, record: Score?) -> List<Batch> {
+  proved require every start in starts { start.position(tree) is not none }
+  claim never panics
+  claim result.size == starts.size
+  claim every at, batch in result {
+    starts[at].position(tree) is some(first) and is_batch(tree, first, count, record, batch)
+  }
+
+  parallel.map(starts, start => examine(tree, start, count, record))
+}
 
 fn examine(tree: Tree, start: Walk, count: BatchSize, record: Score?) -> Batch {
   proved require start.position(tree) is not none
   spec first = start.position(tree) else 0
   claim never panics
-  claim result.size == min(count, setting.all(tree).size - first)
-  claim if result.winner is some(winner) { winner.at < result.size }
+  claim is_batch(tree, first, count, record, result)
 
   clocks = clocks_from(tree, start, count)
+  prove every i in first..first + clocks.size {
+    score_at(tree, i) == Score.of(tree.ports, clocks[i - first])
+  }
+
   Batch { size: clocks.size, winner: score.best_clock(tree.ports, clocks, record) }
 }
 

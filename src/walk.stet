@@ -18,6 +18,7 @@ pub data Blocked { stage: Size }
 // Returns a walk that's at the first setting.
 pub fn Walk.start(tree: Tree) -> Walk {
   claim never panics
+  claim terminates
   claim fails == (setting.all(tree).size == 0)
   claim if succeeds { result.position(tree) == 0 }
   claim if fails Blocked(blocked) { blocked.stage < tree.stages.size }
@@ -82,6 +83,7 @@ pub fn Walk.advance(edit self, tree: Tree, count: Size = 1) -> Bool {
   proved require count > 0 and @position(tree) is not none
   spec target = ((old self).position(tree) else 0) + count
   claim never panics
+  claim terminates
   claim result == (target < setting.all(tree).size)
   claim if result { @position(tree) == target }
 
@@ -92,6 +94,7 @@ pub fn Walk.advance(edit self, tree: Tree, count: Size = 1) -> Bool {
     invariant 0 <= left <= target and target - left <= setting.all(tree).size
     invariant ahead(tree, @levels) == setting.all(tree)[target - left..]
     invariant if @levels.size == 0 { left > 0 }
+    decreases left
 
     spec before = @levels
     rest_of_run = level.last_factor - level.factor
@@ -114,6 +117,7 @@ pub fn Walk.advance(edit self, tree: Tree, count: Size = 1) -> Bool {
 fn Walk.fill(edit self, tree: Tree) -> Bool {
   proved require is_path(tree, @levels)
   claim never panics
+  claim terminates
   claim if result {
     is_path(tree, @levels)
       and @levels.size == tree.stages.size
@@ -127,13 +131,16 @@ fn Walk.fill(edit self, tree: Tree) -> Bool {
   while tree.stages.get(@levels.size) is some(next) {
     invariant is_path(tree, @levels) and ahead(tree, @levels) == ahead(tree, old @levels)
     invariant @furthest_stage <= max(old @furthest_stage, tree.stages.size - 1)
+    decreases tries_left(tree, @levels)
 
+    spec before = @levels
     @furthest_stage = max(@furthest_stage, @levels.size)
     input = @output(tree)
     allowed = next.allowed_factors(input)
     proof add_level(tree, @levels, input, allowed)
     if allowed is some(factors) {
       @levels.push(Level { factor: factors.first, last_factor: factors.last, input })
+      proof level_costs_a_try(tree, before, @levels)
     } else if not @carry(tree) {
       return false
     }
@@ -146,7 +153,9 @@ fn Walk.fill(edit self, tree: Tree) -> Bool {
 fn Walk.carry(edit self, tree: Tree) -> Bool {
   proved require is_path(tree, @levels)
   claim never panics
+  claim terminates
   claim @furthest_stage == old @furthest_stage
+  claim if result { tries_left(tree, @levels) == tries_later(tree, old @levels) }
   claim if result {
     is_path(tree, @levels) and ahead(tree, @levels) == later(tree, old @levels)
   } else {
@@ -155,6 +164,7 @@ fn Walk.carry(edit self, tree: Tree) -> Bool {
 
   while edit @levels.last() is some(level) {
     invariant is_path(tree, @levels) and later(tree, @levels) == later(tree, old @levels)
+    invariant tries_later(tree, @levels) == tries_later(tree, old @levels)
 
     spec before = @levels
     proof last_level(tree, before)

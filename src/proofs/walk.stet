@@ -71,6 +71,7 @@ spec fn is_raised(before: [Level], after: [Level], steps: Int) -> Bool {
 proof fn step_last(tree: Tree, before: [Level], after: [Level]) {
   require is_path(tree, before), is_raised(before, after, 1)
   claim is_path(tree, after) and ahead(tree, after) == later(tree, before)
+  claim tries_left(tree, after) == tries_later(tree, before)
 
   prove is_path(tree, after)
 
@@ -148,4 +149,30 @@ proof fn add_level(tree: Tree, levels: [Level], input: Frequency, allowed: stage
   } else {
     setting.skip_factors(tree, factors_of(levels), input, 1, 1 << 33)
   }
+}
+
+// Why `fill` ends, although it backs up. This bounds the levels that the walk may still try.
+spec fn tries_left(tree: Tree, levels: [Level]) -> Int {
+  tries_below(tree.stages.size - levels.size) + tries_later(tree, levels)
+}
+
+spec fn tries_below(stages: Int) -> Int {
+  claim result >= 1
+
+  if stages <= 0 { 1 } else { 1 + (1 << 33) * tries_below(stages - 1) }
+}
+
+spec fn tries_later(tree: Tree, levels: [Level]) -> Int {
+  claim result >= 0
+
+  level = levels.last() else return 0
+  max(level.last_factor - level.factor, 0) * tries_below(tree.stages.size - levels.size)
+    + tries_later(tree, levels[..levels.size - 1])
+}
+
+proof fn level_costs_a_try(tree: Tree, before: [Level], after: [Level]) {
+  require before.size < tree.stages.size,
+    after.size == before.size + 1,
+    after[..before.size] == before
+  claim tries_left(tree, after) < tries_left(tree, before)
 }

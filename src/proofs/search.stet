@@ -1,0 +1,83 @@
+// Why the best of the batches' winners is the best setting of all.
+part of search
+
+// The walk is at this position, or else it's over and there are no settings from there on.
+spec fn is_at(tree: Tree, walk: Walk, has_more: Bool, position: Int) -> Bool {
+  if has_more { walk.position(tree) == position } else { position >= setting.all(tree).size }
+}
+
+// `best` is the best score of the first `count` settings, and the one at `at` is the first with it.
+spec fn leads(tree: Tree, count: Int, best: Score?, at: Int) -> Bool {
+  opaque
+  every i in 0..count { not outranks(score_at(tree, i), best) }
+    and if best is not none {
+      0 <= at < count
+        and score_at(tree, at) == best
+        and every i in 0..at { outranks(best, score_at(tree, i)) }
+    }
+}
+
+spec fn is_batch(tree: Tree, first: Int, count: Int, record: Score?, batch: Batch) -> Bool {
+  batch.size == min(count, setting.all(tree).size - first)
+    and if batch.winner is some(winner) { winner.at < batch.size }
+    and is_verdict(tree, first, record, batch)
+}
+
+// The batch is right about the settings from `first` on, given the record that it had to beat.
+spec fn is_verdict(tree: Tree, first: Int, record: Score?, batch: Batch) -> Bool {
+  opaque
+  best = if batch.winner is some(winner) { winner.score } else { record }
+  every i in first..first + batch.size { not outranks(score_at(tree, i), best) }
+    and if batch.winner is some(winner) {
+      score_at(tree, first + winner.at) == winner.score
+        and every i in first..first + winner.at { outranks(winner.score, score_at(tree, i)) }
+    }
+}
+
+// The record may have improved from `earlier` since the batch began.
+proof fn merge(tree: Tree, first: Int, earlier: Score?, record: Score?, at: Int, batch: Batch) {
+  require first >= 0, leads(tree, first, record, at), is_verdict(tree, first, earlier, batch)
+  require not outranks(earlier, record)
+  require if batch.winner is some(winner) { winner.at < batch.size }
+  claim if batch.winner is some(winner) and outranks(winner.score, record) {
+    leads(tree, first + batch.size, winner.score, first + winner.at)
+      and not outranks(earlier, winner.score)
+  } else {
+    leads(tree, first + batch.size, record, at)
+  }
+
+  best = if batch.winner is some(winner) { winner.score } else { earlier }
+  if batch.winner is some(winner) and outranks(winner.score, record) {
+    score.ranks_are_ordered(best, record, earlier)
+    prove every i in 0..first {
+      outranks(best, score_at(tree, i)) and not outranks(score_at(tree, i), best)
+    } by {
+      score.ranks_are_ordered(best, record, score_at(tree, i))
+    }
+  } else {
+    prove every i in first..first + batch.size { not outranks(score_at(tree, i), record) } by {
+      score.ranks_are_ordered(score_at(tree, i), record, best)
+    }
+  }
+}
+
+// No setting outranks one with no error, so it leads those that were never examined too.
+proof fn exact_leads_all(tree: Tree, count: Int, best: Score, at: Int) {
+  require leads(tree, count, best, at),
+    best.worst_error.numerator == 0,
+    count <= setting.all(tree).size
+  claim leads(tree, setting.all(tree).size, best, at)
+
+  prove best.flagged == 0
+}
+
+proof fn leader_is_best(tree: Tree, best: Score?, at: Int) {
+  require leads(tree, setting.all(tree).size, best, at)
+  claim if best is not none {
+    is_first_best(tree, at) and score_of(tree, setting.all(tree)[at]) == best
+  }
+
+  claim if best is none {
+    every i in 0..setting.all(tree).size { score_at(tree, i) is none }
+  }
+}
