@@ -6,7 +6,7 @@ import cli
 import io
 import system
 import ./description
-import ./plan { Plan }
+import ./planner
 import ./report
 import ./search
 import ./tree { Tree }
@@ -45,7 +45,7 @@ fn read_tree(file: cli.FileOrDash?) -> Tree {
 
 fn run(options: Options) -> u8 {
   tree = read_tree(options.file)
-  choice = search.choose(tree) catch e {
+  solution = planner.solve(tree) catch e {
     reason = match e {
       walk.Blocked(blocked) =>
         "no setting keeps {tree.stages[blocked.stage].name} within its limits"
@@ -55,12 +55,11 @@ fn run(options: Options) -> u8 {
     fail Failure { exit_code: exit_no_plan, message: reason }
   }
 
-  plan = Plan.of(tree, choice.factors) else panic("the search only chooses an allowed setting")
-  io.write_stdout(report.text(tree, plan, choice.examined)) catch e {
+  io.write_stdout(report.text(tree, solution.plan, solution.examined)) catch e {
     fail Failure { exit_code: exit_output_lost, message: "the output is incomplete: {e}" }
   }
 
-  if plan.flagged_count() > 0 { exit_flagged } else { 0 }
+  if solution.plan.flagged_count() > 0 { exit_flagged } else { 0 }
 }
 
 fn main() -> u8 {

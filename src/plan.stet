@@ -34,21 +34,13 @@ pub fn Plan.of(tree: Tree, factors: [Factor]) -> Plan? {
     setting.output(tree, factors) == input_to(tree, plan.stages, plan.stages.size)
   }
 
+  claim if result is some(plan) { is_right(tree, plan) }
   claim if result is some(plan) {
-    plan.stages.size == tree.stages.size and plan.ports.size == tree.ports.size
+    every at, part in plan.stages { part.factor == factors[at] }
   }
 
-  claim if result is some(plan) {
-    every at, part in plan.stages {
-      part.factor == factors[at]
-        and is_safe_stage(tree.stages[at], input_to(tree, plan.stages, at), part)
-    }
-  }
-
-  claim if result is some(plan) {
-    every at, part in plan.ports {
-      is_right_port(tree.ports[at], input_to(tree, plan.stages, plan.stages.size), part)
-    }
+  claim if result is some(plan) and setting.output(tree, factors) is some(clock) {
+    is_tuned(tree, clock, plan.ports)
   }
 
   var stages = List<StagePlan>(), clock = tree.source()
@@ -75,7 +67,7 @@ pub fn Plan.flagged_count(self) -> Size { @ports.count(part => part.is_flagged) 
 
 fn PortPlan.of(part: SerialPort, clock: Frequency) -> PortPlan? {
   claim never panics
-  claim (result is none) == (part.tune(clock) is none)
+  claim result?.error == part.tune(clock)?.error
   claim if result is some(plan) { is_right_port(part, clock, plan) }
 
   tuning = try part.tune(clock)
@@ -91,6 +83,24 @@ fn PortPlan.of(part: SerialPort, clock: Frequency) -> PortPlan? {
     is_slow: output.is_less(Fraction { numerator: part.wanted_output(), denominator: 1 }),
     is_flagged: part.is_flagged(tuning.error),
   }
+}
+
+// There's a part for each stage and each port, and each is right for the frequency that reaches it.
+pub spec fn is_right(tree: Tree, plan: Plan) -> Bool {
+  plan.stages.size == tree.stages.size
+    and plan.ports.size == tree.ports.size
+    and every at, part in plan.stages {
+      is_safe_stage(tree.stages[at], input_to(tree, plan.stages, at), part)
+    }
+    and every at, part in plan.ports {
+      is_right_port(tree.ports[at], input_to(tree, plan.stages, plan.stages.size), part)
+    }
+}
+
+// Each port has the error that the search scored it by.
+pub spec fn is_tuned(tree: Tree, clock: Frequency, ports: [PortPlan]) -> Bool {
+  ports.size == tree.ports.size
+    and every at, part in ports { tree.ports[at].tune(clock)?.error == part.error }
 }
 
 // The frequency that comes out of the first `count` stages.

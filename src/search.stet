@@ -113,7 +113,7 @@ pub spec fn is_first_best(tree: Tree, at: Int) -> Bool {
 }
 
 // At the speed in README.md, this would take over 80 years.
-fn too_many_settings() -> never { panic("more than 2^56 shared settings were examined") }
+pub fn too_many_settings() -> never { panic("more than 2^56 shared settings were examined") }
 
 data Batch { size: Size, winner: score.Winner? }
 

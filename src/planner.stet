@@ -1,0 +1,77 @@
+// Finds a tree's best plan. Its claims are about registers and frequencies, and say nothing of how
+// the search lists, scores or ranks the settings.
+part proofs/planner
+
+import ./continued_fraction { Ratio }
+import ./fraction { Fraction }
+import ./frequency { Frequency }
+import ./plan { Plan }
+import ./score { Score }
+import ./search
+import ./serial { SerialPort }
+import ./setting
+import ./stage { Factor }
+import ./tree { Tree }
+import ./walk
+
+pub data Solution { plan: Plan, examined: Size }
+
+pub fn solve(tree: Tree) -> Solution {
+  claim never panics except [search.too_many_settings]
+  claim terminates
+  claim if succeeds {
+    plan.is_right(tree, result.plan) and is_unbeaten(tree, result.plan)
+  }
+
+  claim if succeeds and result.plan.ports.any(part => part.error.numerator > 0) {
+    result.examined == setting.all(tree).size
+  }
+
+  claim if fails {
+    every factors: List<Factor> { has_no_plan(tree, factors) }
+  }
+
+  claim if fails walk.Blocked(blocked) { blocked.stage < tree.stages.size }
+
+  proof no_score_means_no_plan(tree)
+  choice = search.choose(tree)
+  proof setting.all_are_listed(tree, choice.factors)
+  found = Plan.of(tree, choice.factors) else panic("the search only chooses an allowed setting")
+  proof if setting.output(tree, choice.factors) is some(clock)
+      and Score.of(tree.ports, clock) is some(best) {
+    score_bounds_plan(tree, found, clock, best)
+    best_is_unbeaten(tree, found, best)
+  }
+
+  Solution { plan: found, examined: choice.examined }
+}
+
+// No other plan has a smaller worst error.
+pub spec fn is_unbeaten(tree: Tree, found: Plan) -> Bool {
+  every factors: List<Factor> { is_no_better(tree, factors, found) }
+}
+
+// Take any port's error in the plan. If these factors are allowed, they leave some port at least
+// that far off, whichever divider it's given.
+spec fn is_no_better(tree: Tree, factors: [Factor], found: Plan) -> Bool {
+  if factors.size == tree.stages.size and setting.output(tree, factors) is some(clock) {
+    every part in found.ports {
+      any other in tree.ports { is_off_by(other, clock, part.error) }
+    }
+  }
+}
+
+spec fn is_off_by(part: SerialPort, clock: Frequency, error: Fraction) -> Bool {
+  every ratio: Ratio {
+    if part.allows(clock, ratio) { fraction.is_at_most(error, part.error(clock, ratio)) }
+  }
+}
+
+// If these factors are allowed, they leave some port with no allowed divider.
+spec fn has_no_plan(tree: Tree, factors: [Factor]) -> Bool {
+  if factors.size == tree.stages.size and setting.output(tree, factors) is some(clock) {
+    any part in tree.ports {
+      every ratio: Ratio { not part.allows(clock, ratio) }
+    }
+  }
+}

@@ -1,0 +1,68 @@
+// What the search's scores mean for the ports' dividers.
+part of planner
+
+// No port of a plan is further off than the worst error of its setting's score.
+proof fn score_bounds_plan(tree: Tree, found: Plan, clock: Frequency, best: Score) {
+  require Score.of(tree.ports, clock) == best, plan.is_tuned(tree, clock, found.ports)
+  claim every part in found.ports { fraction.is_at_most(part.error, best.worst_error) }
+  claim if best.worst_error.numerator == 0 {
+    every part in found.ports { part.error.numerator == 0 }
+  }
+}
+
+proof fn has_position(tree: Tree, factors: List<Factor>, clock: Frequency) {
+  require factors.size == tree.stages.size, setting.output(tree, factors) == clock
+  claim any at in 0..setting.all(tree).size {
+    search.score_at(tree, at) == Score.of(tree.ports, clock)
+  }
+
+  setting.all_are_listed(tree, factors)
+  at = setting.all(tree).find(factors) else 0
+  prove search.score_at(tree, at) == Score.of(tree.ports, clock)
+}
+
+// If a clock's score doesn't outrank `best`, some port is off by at least `best`'s worst error.
+proof fn some_port_is_off(tree: Tree, clock: Frequency, best: Score, error: Fraction) {
+  require not score.outranks(Score.of(tree.ports, clock), best)
+  require fraction.is_at_most(error, best.worst_error)
+  claim any other in tree.ports { is_off_by(other, clock, error) }
+
+  if Score.of(tree.ports, clock) is some(rival) {
+    prove fraction.is_at_most(error, rival.worst_error)
+    if rival.worst_error.numerator == 0 { prove is_off_by(tree.ports[0], clock, error) }
+  }
+}
+
+proof fn best_is_unbeaten(tree: Tree, found: Plan, best: Score) {
+  require every at in 0..setting.all(tree).size {
+    not score.outranks(search.score_at(tree, at), best)
+  }
+
+  require every part in found.ports { fraction.is_at_most(part.error, best.worst_error) }
+  claim is_unbeaten(tree, found)
+
+  prove every factors: List<Factor> { is_no_better(tree, factors, found) } by {
+    if factors.size == tree.stages.size and setting.output(tree, factors) is some(clock) {
+      has_position(tree, factors, clock)
+      prove every part in found.ports {
+        any other in tree.ports { is_off_by(other, clock, part.error) }
+      } by {
+        some_port_is_off(tree, clock, best, part.error)
+      }
+    }
+  }
+}
+
+proof fn no_score_means_no_plan(tree: Tree) {
+  claim if every at in 0..setting.all(tree).size { search.score_at(tree, at) is none } {
+    every factors: List<Factor> { has_no_plan(tree, factors) }
+  }
+
+  if every at in 0..setting.all(tree).size { search.score_at(tree, at) is none } {
+    prove every factors: List<Factor> { has_no_plan(tree, factors) } by {
+      if factors.size == tree.stages.size and setting.output(tree, factors) is some(clock) {
+        has_position(tree, factors, clock)
+      }
+    }
+  }
+}
