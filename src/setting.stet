@@ -1,4 +1,6 @@
 // What a shared setting is, for claims to use. None of this is built.
+part proofs/setting
+
 import ./frequency { Frequency }
 import ./stage { Factor }
 import ./tree { Tree, divisor_bound }
@@ -59,31 +61,23 @@ pub proof fn all_are_listed(tree: Tree, factors: [Factor]) {
   only_allowed(tree, [], 1, factors)
 }
 
-proof fn only_allowed(tree: Tree, start: [Factor], least: Int, factors: [Factor]) {
-  claim if completions(tree, start, least).has(factors) { is_allowed(tree, factors) }
-  decreases (tree.stages.size - start.size, (1 << 33) - least)
+// So none is listed twice, and of two that tie, the earlier has the lower register values.
+pub proof fn all_are_in_order(tree: Tree) {
+  claim is_rising(all(tree))
 
-  if start.size < tree.stages.size and 1 <= least < 1 << 33 {
-    only_allowed(tree, start + [Factor(least)], 1, factors)
-    only_allowed(tree, start, least + 1, factors)
+  completions_rise(tree, [], 1)
+}
+
+spec fn is_rising(settings: [[Factor]]) -> Bool {
+  every later in 0..settings.size {
+    every at in 0..later { is_lower(settings[at], settings[later]) }
   }
 }
 
-proof fn is_listed(tree: Tree, factors: [Factor], at: Int, least: Int) {
-  require is_allowed(tree, factors), 0 <= at <= factors.size
-  require 1 <= least, if at < factors.size { least <= factors[at] }
-  claim completions(tree, factors[..at], least).has(factors)
-  decreases (factors.size - at, (1 << 33) - least)
-
-  if at < factors.size {
-    if least < factors[at] {
-      is_listed(tree, factors, at, least + 1)
-    } else {
-      start_is_allowed(tree, factors, at + 1)
-      prove factors[..at] + [Factor(least)] == factors[..at + 1]
-      is_listed(tree, factors, at + 1, 1)
-    }
-  }
+// At the first stage where they differ, `a` has the smaller factor.
+spec fn is_lower(a: [Factor], b: [Factor]) -> Bool {
+  opaque
+  any at in 0..min(a.size, b.size) { a[..at] == b[..at] and a[at] < b[at] }
 }
 
 // Factors that the next stage can't use begin no setting.
