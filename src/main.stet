@@ -2,6 +2,8 @@
 //
 // Reads a clock tree's description, and prints the settings that bring its serial ports closest to
 // their wanted rates.
+must only panic explicitly
+
 import cli
 import io
 import system

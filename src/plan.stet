@@ -65,6 +65,20 @@ pub fn Plan.of(tree: Tree, factors: [Factor]) -> Plan? {
 
 pub fn Plan.flagged_count(self) -> Size { @ports.count(part => part.is_flagged) }
 
+pub fn Plan.worst_error(self) -> Fraction {
+  claim every part in @ports { fraction.is_at_most(part.error, result) }
+  claim result.numerator == 0 or any part in @ports { part.error == result }
+
+  var worst = Fraction { numerator: 0, denominator: 1 }
+  for at, part in @ports {
+    invariant every i in 0..at { fraction.is_at_most(@ports[i].error, worst) }
+
+    if worst.is_less(part.error) { worst = part.error }
+  }
+
+  worst
+}
+
 fn PortPlan.of(part: SerialPort, clock: Frequency) -> PortPlan? {
   claim never panics
   claim result?.error == part.tune(clock)?.error

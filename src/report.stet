@@ -2,7 +2,8 @@
 import big { Integer }
 import unicode
 import ./fraction { Fraction }
-import ./plan { Plan, PortPlan }
+import ./plan { Plan, PortPlan, is_right }
+import ./planner
 import ./serial { SerialPort }
 import ./tree { Tree }
 
@@ -13,10 +14,15 @@ const hertz_places = 3
 const ppm_places = 6
 
 pub fn text(tree: Tree, plan: Plan, examined: Size) -> Text {
+  // The report says that the plan is the best, so no other may be printed.
+  proved require is_right(tree, plan) and planner.is_unbeaten(tree, plan)
+
   "{registers_table(tree, plan)}\n{rates_table(tree, plan)}\n{summary(plan, examined)}"
 }
 
 fn registers_table(tree: Tree, plan: Plan) -> Text {
+  require plan.stages.size == tree.stages.size, plan.ports.size == tree.ports.size
+
   var rows: List<List<Text>> = [["part", "register", "effect", "output (Hz)", "exactly"]]
   crystal = hertz(tree.crystal, 1)
   rows.push(["crystal", "", "", crystal.rounded(), crystal.exact()])
@@ -47,6 +53,8 @@ fn registers_table(tree: Tree, plan: Plan) -> Text {
 }
 
 fn rates_table(tree: Tree, plan: Plan) -> Text {
+  require plan.ports.size == tree.ports.size
+
   var rows: List<List<Text>> = [
     ["port", "wanted", "rate", "exactly", "error (ppm)", "tolerance", "verdict"],
   ]
@@ -70,11 +78,7 @@ fn rate_row(serial: SerialPort, part: PortPlan) -> List<Text> {
 }
 
 fn summary(plan: Plan, examined: Size) -> Text {
-  var worst = Fraction { numerator: 0, denominator: 1 }
-  for part in plan.ports {
-    if worst.is_less(part.error) { worst = part.error }
-  }
-
+  worst = plan.worst_error()
   settings = examined.with_noun("shared setting", "shared settings")
   search = if worst.numerator == 0 {
     "Every rate is exact, so the search stopped after {settings}."
@@ -101,8 +105,15 @@ fn hertz(numerator: i128, denominator: i128) -> Hertz {
   }
 }
 
-fn Hertz.rounded(self) -> Text {
-  decimal(divide(@numerator.mul_int(1000), @denominator, :half_even), hertz_places)
+fn Hertz.rounded(self) -> Text { decimal(@nearest_millihertz(), hertz_places) }
+
+fn Hertz.nearest_millihertz(self) -> Integer {
+  // It's off by at most half a millihertz.
+  spec top = @numerator.value() * 1000
+  spec bottom = @denominator.value()
+  claim if bottom > 0 { -bottom <= 2 * (result.value() * bottom - top) <= bottom }
+
+  divide(@numerator.mul_int(1000), @denominator, :half_even)
 }
 
 // Writes a whole number, or a fraction in lowest terms.
@@ -116,9 +127,18 @@ fn Hertz.exact(self) -> Text {
   }
 }
 
-fn ppm(error: Fraction) -> Text {
+fn ppm(error: Fraction) -> Text { decimal(parts_per_trillion(error), ppm_places) }
+
+fn parts_per_trillion(error: Fraction) -> Integer {
+  spec exact = error.numerator * 1_000_000_000_000
+  claim (result.value() - 1) * error.denominator < exact <= result.value() * error.denominator
+
+  // Rounding never makes a flagged port look within its tolerance, or any other look outside it.
+  claim every part: SerialPort { part.is_flagged(error) == (result.value() > part.tolerance) }
+  claim (result.value() == 0) == (error.numerator == 0)
+
   scaled = Integer.from_i128(error.numerator).mul_int(serial.parts_per_whole)
-  decimal(divide(scaled, Integer.from_i128(error.denominator), :up), ppm_places)
+  divide(scaled, Integer.from_i128(error.denominator), :up)
 }
 
 // Writes `units / 10^places`, where `units` isn't negative.
