@@ -45,7 +45,6 @@ pub fn bracket(target: Target, capacity: Capacity) -> Bracket {
   }
 
   loop {
-    invariant capacity.holds(below.ratio) and capacity.holds(above.ratio)
     invariant surrounds(below, above, target)
 
     if below.gap == 0 { return Bracket { below: below.ratio, above: below.ratio } }

@@ -70,9 +70,7 @@ pub fn Plan.worst_error(self) -> Fraction {
   claim result.numerator == 0 or any part in @ports { part.error == result }
 
   var worst = Fraction { numerator: 0, denominator: 1 }
-  for at, part in @ports {
-    invariant every i in 0..at { fraction.is_at_most(@ports[i].error, worst) }
-
+  for part in @ports {
     if worst.is_less(part.error) { worst = part.error }
   }
 

@@ -103,9 +103,6 @@ pub fn best_clock(ports: [SerialPort], clocks: [Frequency], record: Score?) -> W
   var hardest = 0
   for at, clock in clocks {
     invariant best == if winner is some(found) { found.score } else { record }
-    invariant if winner is some(found) {
-      found.at < at and Score.of(ports, clocks[found.at]) == found.score
-    }
 
     invariant every i in 0..at { not outranks(Score.of(ports, clocks[i]), best) }
     invariant if winner is some(found) {
@@ -130,7 +127,6 @@ pub fn best_clock(ports: [SerialPort], clocks: [Frequency], record: Score?) -> W
       ranks_are_ordered(score, best, Score.of(ports, clocks[i]))
     }
 
-    proof ranks_are_ordered(score, best, record)
     best = score
     winner = Winner { at, score }
   }

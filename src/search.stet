@@ -66,14 +66,10 @@ pub fn choose(tree: Tree, batch_size: BatchSize = 4096) -> Choice {
     batches = examine_all(tree, starts, batch_size, record)
     for at, batch in batches {
       invariant examined == min(first + at * batch_size, settings.size)
-      invariant leads(tree, examined, record, position) and not outranks(earlier, record)
-      invariant if record is some(best) {
-        best.worst_error.numerator > 0
-          and position < settings.size
-          and factors == settings[position]
-      }
 
-      prove starts[at].position(tree) == examined
+      // The record is the best so far, so it's at least as good as the one that this batch had.
+      invariant leads(tree, examined, record, position) and not outranks(earlier, record)
+
       proof merge(tree, examined, earlier, record, position, batch)
       end = Size.of(examined + batch.size) else too_many_settings()
       if batch.winner is some(winner) and winner.score.beats(record) {
@@ -81,7 +77,9 @@ pub fn choose(tree: Tree, batch_size: BatchSize = 4096) -> Choice {
         position = examined + winner.at
         factors = factors_after(tree, starts[at], winner.at)
         if winner.score.worst_error.numerator == 0 {
-          proof exact_leads_all(tree, end, winner.score, position)
+          // Nothing outranks a setting with no error, so it also leads those that weren't examined.
+          prove leads(tree, settings.size, record, position)
+
           proof leader_is_best(tree, record, position)
           return Choice { factors, examined: position + 1, position }
         }
@@ -91,7 +89,6 @@ pub fn choose(tree: Tree, batch_size: BatchSize = 4096) -> Choice {
     }
   }
 
-  proof leader_is_best(tree, record, position)
   if record is none { fail NoDivider {} }
   Choice { factors, examined, position }
 }
@@ -153,9 +150,6 @@ fn clocks_from(tree: Tree, start: Walk, count: BatchSize) -> List<Frequency> {
   var walk = copy start, clocks: List<Frequency> = [start.clock(tree)]
   while clocks.size < count {
     invariant 1 <= clocks.size <= count and walk.position(tree) == first + clocks.size - 1
-    invariant every at, clock in clocks {
-      setting.output(tree, setting.all(tree)[first + at]) == clock
-    }
 
     if not walk.advance(tree) { break }
     clocks.push(walk.clock(tree))

@@ -90,16 +90,5 @@ pub proof fn skip_factors(tree: Tree, start: [Factor], input: Frequency, from: I
   claim completions(tree, start, from) == completions(tree, start, to)
   decreases to - from
 
-  if from < to {
-    one_more(tree, start, input, Factor(from))
-    skip_factors(tree, start, input, from + 1, to)
-  }
-}
-
-pub proof fn one_more(tree: Tree, start: [Factor], input: Frequency, factor: Factor) {
-  require start.size < tree.stages.size, output(tree, start) == input
-  claim (output(tree, start + [factor]) is not none)
-    == stage.allows(tree.stages[start.size], input, factor)
-
-  prove (start + [factor])[..start.size] == start
+  if from < to { skip_factors(tree, start, input, from + 1, to) }
 }

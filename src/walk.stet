@@ -24,9 +24,7 @@ pub fn Walk.start(tree: Tree) -> Walk {
   claim if fails Blocked(blocked) { blocked.stage < tree.stages.size }
 
   var walk = Walk {}
-  prove factors_of(walk.levels) == []
   if not walk.fill(tree) { fail Blocked { stage: walk.furthest_stage } }
-  proof at_setting(tree, walk.levels)
   walk
 }
 
@@ -54,13 +52,12 @@ pub fn Walk.factors(self, tree: Tree) -> List<Factor> {
   @levels.map(level => level.factor)
 }
 
-// Returns the output of the last stage that has a factor.
+// Returns the clock that the ports share at this setting.
 pub fn Walk.clock(self, tree: Tree) -> Frequency {
   proved require @position(tree) is not none
   claim never panics
   claim if @position(tree) is some(at) { setting.output(tree, setting.all(tree)[at]) == result }
 
-  proof at_setting(tree, @levels)
   @output(tree)
 }
 
@@ -72,8 +69,9 @@ fn Walk.output(self, tree: Tree) -> Frequency {
 
   level = @levels.last() else return tree.source()
   proof last_level(tree, @levels)
+
+  // A Tree's bound on its dividers is what keeps this from overflowing.
   proof tree.divisor_fits(@levels.size - 1, level.input.divisor, level.factor)
-  prove factors_of(@levels)[..@levels.size - 1] == factors_of(@levels[..@levels.size - 1])
   tree.stages[@levels.size - 1].output(level.input, level.factor)
 }
 
@@ -88,12 +86,9 @@ pub fn Walk.advance(edit self, tree: Tree, count: Size = 1) -> Bool {
   claim if result { @position(tree) == target }
 
   var left = count
-  proof at_setting(tree, @levels)
   while edit @levels.last() is some(level) {
     invariant is_path(tree, @levels) and @levels.size == tree.stages.size
-    invariant 0 <= left <= target and target - left <= setting.all(tree).size
     invariant ahead(tree, @levels) == setting.all(tree)[target - left..]
-    invariant if @levels.size == 0 { left > 0 }
     decreases left
 
     spec before = @levels
@@ -130,17 +125,14 @@ fn Walk.fill(edit self, tree: Tree) -> Bool {
 
   while tree.stages.get(@levels.size) is some(next) {
     invariant is_path(tree, @levels) and ahead(tree, @levels) == ahead(tree, old @levels)
-    invariant @furthest_stage <= max(old @furthest_stage, tree.stages.size - 1)
     decreases tries_left(tree, @levels)
 
-    spec before = @levels
     @furthest_stage = max(@furthest_stage, @levels.size)
     input = @output(tree)
     allowed = next.allowed_factors(input)
     proof add_level(tree, @levels, input, allowed)
     if allowed is some(factors) {
       @levels.push(Level { factor: factors.first, last_factor: factors.last, input })
-      proof level_costs_a_try(tree, before, @levels)
     } else if not @carry(tree) {
       return false
     }

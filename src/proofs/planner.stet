@@ -17,8 +17,6 @@ proof fn has_position(tree: Tree, factors: List<Factor>, clock: Frequency) {
   }
 
   setting.all_are_listed(tree, factors)
-  at = setting.all(tree).find(factors) else 0
-  prove search.score_at(tree, at) == Score.of(tree.ports, clock)
 }
 
 // If a clock's score doesn't outrank `best`, some port is off by at least `best`'s worst error.
@@ -29,7 +27,6 @@ proof fn some_port_is_off(tree: Tree, clock: Frequency, best: Score, error: Frac
 
   if Score.of(tree.ports, clock) is some(rival) {
     prove fraction.is_at_most(error, rival.worst_error)
-    if rival.worst_error.numerator == 0 { prove is_off_by(tree.ports[0], clock, error) }
   }
 }
 

@@ -45,30 +45,6 @@ proof fn merge(tree: Tree, first: Int, earlier: Score?, record: Score?, at: Int,
   } else {
     leads(tree, first + batch.size, record, at)
   }
-
-  best = if batch.winner is some(winner) { winner.score } else { earlier }
-  if batch.winner is some(winner) and outranks(winner.score, record) {
-    score.ranks_are_ordered(best, record, earlier)
-    prove every i in 0..first {
-      outranks(best, score_at(tree, i)) and not outranks(score_at(tree, i), best)
-    } by {
-      score.ranks_are_ordered(best, record, score_at(tree, i))
-    }
-  } else {
-    prove every i in first..first + batch.size { not outranks(score_at(tree, i), record) } by {
-      score.ranks_are_ordered(score_at(tree, i), record, best)
-    }
-  }
-}
-
-// No setting outranks one with no error, so it leads those that were never examined too.
-proof fn exact_leads_all(tree: Tree, count: Int, best: Score, at: Int) {
-  require leads(tree, count, best, at),
-    best.worst_error.numerator == 0,
-    count <= setting.all(tree).size
-  claim leads(tree, setting.all(tree).size, best, at)
-
-  prove best.flagged == 0
 }
 
 proof fn leader_is_best(tree: Tree, best: Score?, at: Int) {

@@ -75,8 +75,6 @@ proof fn above_is_as_good(
   require excess(clock, end, aim) >= 0 or end.numerator >= end.denominator
   claim is_as_good(serial, clock, end, other)
 
-  prove end.numerator <= end.denominator
-
   if end.numerator >= end.denominator {
     // Both ratios are 1.
     nearer_is_better(serial, clock, end, other)

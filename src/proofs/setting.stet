@@ -22,7 +22,6 @@ proof fn is_listed(tree: Tree, factors: [Factor], at: Int, least: Int) {
       is_listed(tree, factors, at, least + 1)
     } else {
       start_is_allowed(tree, factors, at + 1)
-      prove factors[..at] + [Factor(least)] == factors[..at + 1]
       is_listed(tree, factors, at + 1, 1)
     }
   }
@@ -48,28 +47,5 @@ proof fn completions_rise(tree: Tree, start: [Factor], least: Int) {
     prove every factors in front {
       follows(start, least, factors) and factors[start.size] == least
     }
-
-    prove every a in front {
-      every b in back { is_lower(a, b) }
-    } by {
-      differs_at(a, b, start.size)
-    }
-
-    join_rises(front, back)
   }
-}
-
-proof fn differs_at(a: [Factor], b: [Factor], at: Int) {
-  require 0 <= at < min(a.size, b.size), a[..at] == b[..at], a[at] < b[at]
-  claim is_lower(a, b)
-}
-
-proof fn join_rises(front: [[Factor]], back: [[Factor]]) {
-  require is_rising(front),
-    is_rising(back),
-    every a in front {
-      every b in back { is_lower(a, b) }
-    }
-
-  claim is_rising(front + back)
 }

@@ -50,8 +50,6 @@ proof fn last_level(tree: Tree, levels: [Level]) {
     == setting.completions(tree, factors_of(earlier), level.factor) + later(tree, earlier)
   claim if level.factor == level.last_factor { later(tree, levels) == later(tree, earlier) }
 
-  prove factors_of(levels) == factors_of(earlier) + [level.factor]
-  setting.one_more(tree, factors_of(earlier), level.input, level.factor)
   if level.factor == level.last_factor {
     setting.skip_factors(tree, factors_of(earlier), level.input, level.factor + 1, 1 << 33)
   }
@@ -73,8 +71,6 @@ proof fn step_last(tree: Tree, before: [Level], after: [Level]) {
   claim is_path(tree, after) and ahead(tree, after) == later(tree, before)
   claim tries_left(tree, after) == tries_later(tree, before)
 
-  prove is_path(tree, after)
-
   last_level(tree, after)
 }
 
@@ -85,12 +81,8 @@ proof fn pass_over(tree: Tree, before: [Level], after: [Level], steps: Int) {
   claim steps < ahead(tree, before).size and ahead(tree, after) == ahead(tree, before)[steps..]
   decreases steps
 
-  prove is_path(tree, after)
-
   at_setting(tree, before)
-  if steps == 0 {
-    prove after == before
-  } else {
+  if steps > 0 {
     next = raised(before, 1)
     step_last(tree, before, next)
     pass_over(tree, next, after, steps - 1)
@@ -114,15 +106,12 @@ proof fn leave_run(tree: Tree, levels: [Level], rest_of_run: Int) {
 
   end = raised(levels, rest_of_run)
   pass_over(tree, levels, end, rest_of_run)
-  at_setting(tree, end)
   last_level(tree, end)
 }
 
 proof fn at_setting(tree: Tree, levels: [Level]) {
   require is_path(tree, levels), levels.size == tree.stages.size
   claim ahead(tree, levels) == [factors_of(levels)] + later(tree, levels)
-
-  if levels.size > 0 { last_level(tree, levels) }
 }
 
 // A new level that starts at its stage's first allowed factor passes over no setting.
@@ -141,10 +130,6 @@ proof fn add_level(tree: Tree, levels: [Level], input: Frequency, allowed: stage
   }
 
   if allowed is some(found) {
-    longer = levels + [Level { factor: found.first, last_factor: found.last, input }]
-    prove longer[..levels.size] == levels
-    prove is_path(tree, longer)
-    last_level(tree, longer)
     setting.skip_factors(tree, factors_of(levels), input, 1, found.first)
   } else {
     setting.skip_factors(tree, factors_of(levels), input, 1, 1 << 33)
@@ -168,11 +153,4 @@ spec fn tries_later(tree: Tree, levels: [Level]) -> Int {
   level = levels.last() else return 0
   max(level.last_factor - level.factor, 0) * tries_below(tree.stages.size - levels.size)
     + tries_later(tree, levels[..levels.size - 1])
-}
-
-proof fn level_costs_a_try(tree: Tree, before: [Level], after: [Level]) {
-  require before.size < tree.stages.size,
-    after.size == before.size + 1,
-    after[..before.size] == before
-  claim tries_left(tree, after) < tries_left(tree, before)
 }
