@@ -11,6 +11,7 @@
 4. No shared setting that was examined has a smaller worst error than the plan that I'm given.
 5. A port outside its tolerance is always flagged, by however little it misses, and one inside it never is.
 6. The rates and errors that I read are the ones that the printed register values give.
+7. Any description within README.md's bounds gets a plan if it has one, and never overflows.
 
 ## Other rules
 - Of shared settings with the same worst error, the one with the fewest flagged ports wins, and then the one with the lowest register values, first stage first.

@@ -84,16 +84,21 @@ The arithmetic has a fixed width, so a description is refused if it goes past th
 On four cores the example takes 6 ms, 65 million shared settings take 2.5 s, and a billion take 37 s. The search stops early only for a plan with no error at all, so if it takes too long, narrow a stage's `factors` or `output`.
 
 ## What's proved, and what's tested
-Proved, for every tree:
-- Fractions are compared exactly.
-- A port's divider fits its registers and keeps its output within its limits. No other such divider has a smaller error from the same clock, and one is found whenever one exists.
-- A port is flagged exactly when its exact error is above its tolerance, and the plan's frequencies and errors are the ones that its register values give.
-- From a given input, the factors that a stage is allowed are exactly those in its range that keep its output within its limits.
-- Within each batch of shared settings, none has a smaller worst error than the one that's kept, although most are dropped after trying one port.
+The proofs begin with the tree that was read from the description, and end with the numbers that go into the report. Reading the text and writing the text are tested.
 
-Checked on every run: before anything is printed, the chosen factors are applied again from the crystal. It's proved that a plan only passes if every stage's value fits its register and every stage's output is within its limits.
+Proved, for every tree within the bounds above:
+- Every value in the plan fits its register, and every stage's and port's output is within its limits.
+- No other allowed values of the registers, shared or a port's, give a smaller worst error than the plan. No other allowed divider brings a port closer from the plan's clock.
+- A plan is found whenever one exists.
+- The plan's frequencies and errors are the ones that its register values give, and a port is flagged exactly when its exact error is above its tolerance.
+- The search examines and counts every allowed setting once, unless it stops at the first with no error at all. Of settings with the same worst error, it picks the one with the fewest flagged ports, and then the lowest register values.
+- The search and the planning always end, and can't overflow or crash, unless they run out of memory or examine over 2^56 settings, which would take decades.
+- Nothing overflows or goes out of range in this program's own code for reading and printing either. That leaves out the libraries that it calls there.
+- The report is only ever given such a plan. Its functions for rounding give the nearest 0.001 Hz, and round an error up by less than 0.000001 ppm, to a number that's above a port's tolerance exactly when it's flagged. The plan's worst error is the largest of its ports'.
 
-Only tested:
-- That the walk reaches every allowed setting, that the best of the batches' winners is chosen, and how ties are settled. These are compared with a slow model that tries every register value in big integers.
-- Reading the description, printing the plan, and the exit codes.
-- That nothing overflows within the bounds above. An overflow would stop the program, and not give a wrong answer.
+Checked on every run: that the report never divides by zero. It reduces fractions by a library's greatest common divisor, which isn't proved.
+
+Only tested, on drawn trees that are either small or have numbers of every size up to the bounds:
+- Reading the description: widths, offsets, factors, units, limits and defaults. Each tree is written out in a random style, and has to be read back the same. Refusals are tested by examples, which include each bound and one step past it.
+- Printing: that each number is in its place with the right digits, the lowest terms of the `exactly` columns, the two closing lines, the stage that's named when there's no plan, and exit codes 0, 1 and 3. The whole command is run on each tree's text, and every word is compared with a slow model in big integers. The columns' alignment, and exit codes 2 and 4, are tested by examples.
+- That of two dividers with the same error a port gets the slower, and that M and N are in lowest terms.
