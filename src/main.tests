@@ -121,6 +121,15 @@ test "limits that no setting meets exit with 3" with scenarios {
   })
 }
 
+test "a wide divider isn't walked past the values that the next stage can use" with scenarios {
+  wide = small.replace("multiply", "divide prediv bits=32 output=0..1MHz\nmultiply")
+  with_tool(() => {
+    expect run_command("", input: wide) == run_command("", input: wide.replace("bits=32", "bits=2"))
+    expect run_command("", input: wide.replace("2MHz..6MHz", "8MHz..9MHz"))
+      == refusal(3, "no setting keeps pll within its limits")
+  })
+}
+
 test "output that's lost exits with 4" with scenarios {
   with_tool(() => {
     process = start_command("tree")
