@@ -78,6 +78,17 @@ test "from a description's text, every printed word is the model's" (seed: u64) 
   })
 }
 
+// A search that tried each of the 2^32 factors would run out of time.
+test "factors that a later stage's limits rule out cost no time" (seed: u64) with scenarios {
+  twins = samples.twins(seed)
+  with_tool(() => {
+    expect_the_models_report(
+      twins.tight,
+      run_command("", input: writer.describe(twins.loose, seed)),
+    )
+  })
+}
+
 test "a flagged port still gets its plan, and the exit code is 1" with scenarios {
   with_tool(() => {
     outcome = run_command("", input: small.replace("0.2%", "1ppm"))

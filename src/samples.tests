@@ -27,7 +27,7 @@ fn small_stage(edit rng: random.Rng, name: Str, unit: Int) -> Stage {
   last = offset + (1 << bits) - 1 - rng.below(2)
   Stage {
     name,
-    operation: if rng.below(2) == 0 { :multiply } else { :divide },
+    operation: any_operation(edit rng),
     bits,
     offset: u32(offset),
     factors: Factors { first, last },
@@ -142,6 +142,69 @@ fn limits_around(edit rng: random.Rng, center: Frequency) -> Limits {
     low: below + 1 - up_to(edit rng, below + 1),
     high: above - 1 + up_to(edit rng, max_millihertz - above + 1),
   }
+}
+
+// Two trees with the same allowed settings. One stage of `loose` has all 32 bits and no limits, and
+// it's a later stage's limits that leave it a few factors. In `tight` it has hardly more than
+// those, so the model can try them all.
+pub data Twins { loose: Tree, tight: Tree }
+
+pub fn twins(seed: u64) -> Twins {
+  var rng = random.new(seed)
+
+  // In these ranges, neighboring factors put the later stage's output at least 0.001 Hz apart.
+  (operation, crystal, center) = if rng.below(2) == 0 {
+    (Operation.multiply, rng.between(27, 400), 1 + up_to(edit rng, largest_offset - 3))
+  } else {
+    (Operation.divide, rng.between(1 << 40, 3 << 39), 1 + up_to(edit rng, 100_000))
+  }
+
+  var stages = List<Stage>()
+  for at in 0..=rng.below(3) {
+    stages.push(open_stage("s{at}", any_operation(edit rng), rng.between(1, 3)))
+  }
+
+  wide_at = rng.below(stages.size)
+  stages.insert(wide_at, open_stage("wide", operation, center))
+  outputs = [center - 1, center + 1]
+    .map(factor => {
+      stages[wide_at].factors = Factors { first: factor, last: factor }
+      rounded_output(crystal, stages)
+    })
+    .sorted()
+  stages[stages.size - 1].limits = Limits { low: outputs[0], high: outputs[1] + 1 }
+
+  // The stages after that one often leave no setting at all.
+  unit = (outputs[0] / 40).clamp(1, 100_000_000_000)
+  for at in 0..rng.below(3) { stages.push(small_stage(edit rng, "t{at}", unit)) }
+  ports: List<SerialPort> = [small_port(edit rng, "p", unit)]
+
+  stages[wide_at].factors = Factors { first: max(center - 2, 1), last: center + 2 }
+  tight = Tree { crystal, stages, ports }
+  stages[wide_at].factors = Factors { first: 1, last: largest_offset }
+  Twins { loose: Tree { crystal, stages, ports }, tight }
+}
+
+fn any_operation(edit rng: random.Rng) -> Operation {
+  if rng.below(2) == 0 { :multiply } else { :divide }
+}
+
+fn open_stage(name: Str, operation: Operation, factor: Int) -> Stage {
+  factors = Factors { first: factor, last: factor }
+  Stage { name, operation, bits: 32, offset: 0, factors, limits: frequency.no_limits }
+}
+
+// What the stages put out at their first factors, rounded down.
+fn rounded_output(crystal: Int, stages: [Stage]) -> Int {
+  var top = crystal, bottom = 1
+  for part in stages {
+    match part.operation {
+      :multiply => top *= part.factors.first
+      :divide => bottom *= part.factors.first
+    }
+  }
+
+  top / bottom
 }
 
 // Draws from 1 to `most`. It favors the top of that range, round numbers, and few digits.
