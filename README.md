@@ -83,13 +83,15 @@ The arithmetic has a fixed width, so a description is refused if it goes past th
 ## Speed
 On four cores the example takes 6 ms, 65 million shared settings take 2.5 s, and a billion take 37 s. The search stops early only for a plan with no error at all, so if it takes too long, narrow a stage's `factors` or `output`.
 
+Factors that are too large or too small for a later stage's limits are skipped, however wide their register is. Those that only fall between a later stage's steps, or miss by less than 0.001 Hz, are still tried, at about 40 million a second, and aren't counted as settings. So where an `output` is a single value or close to it, it's the earlier stages that have to be narrowed.
+
 ## What's proved, and what's tested
 The proofs begin with the tree that was read from the description, and end with the numbers that go into the report. Reading the text and writing the text are tested.
 
 Proved, for every tree within the bounds above:
 - Every value in the plan fits its register, and every stage's and port's output is within its limits.
 - No other allowed values of the registers, shared or a port's, give a smaller worst error than the plan. No other allowed divider brings a port closer from the plan's clock.
-- A plan is found whenever one exists.
+- A plan is found whenever one exists. If the stages can't all stay within their limits, the one that's blamed is the first that can't.
 - The plan's frequencies and errors are the ones that its register values give, and a port is flagged exactly when its exact error is above its tolerance.
 - The search examines and counts every allowed setting once, unless it stops at the first with no error at all. Of settings with the same worst error, it picks the one with the fewest flagged ports, and then the lowest register values.
 - The search and the planning always end, and can't overflow or crash, unless they run out of memory or examine over 2^56 settings, which would take decades.
@@ -100,5 +102,6 @@ Checked on every run: that the report never divides by zero. It reduces fraction
 
 Only tested, on drawn trees that are either small or have numbers of every size up to the bounds:
 - Reading the description: widths, offsets, factors, units, limits and defaults. Each tree is written out in a random style, and has to be read back the same. Refusals are tested by examples, which include each bound and one step past it.
-- Printing: that each number is in its place with the right digits, the lowest terms of the `exactly` columns, the two closing lines, the stage that's named when there's no plan, and exit codes 0, 1 and 3. The whole command is run on each tree's text, and every word is compared with a slow model in big integers. The columns' alignment, and exit codes 2 and 4, are tested by examples.
+- Printing: that each number is in its place with the right digits, the lowest terms of the `exactly` columns, the two closing lines, the message when there's no plan, and exit codes 0, 1 and 3. The whole command is run on each tree's text, and every word is compared with a slow model in big integers. The columns' alignment, and exit codes 2 and 4, are tested by examples.
+- That the search is quick when a 32-bit stage is only held in by a later stage's limits. The proofs say that it ends, and not how soon.
 - That of two dividers with the same error a port gets the slower, and that M and N are in lowest terms.

@@ -12,7 +12,6 @@ import ./planner
 import ./report
 import ./search
 import ./tree { Tree }
-import ./walk
 
 // Picks the multipliers and dividers that bring serial ports closest to their wanted rates.
 //
@@ -49,7 +48,7 @@ fn run(options: Options) -> u8 {
   tree = read_tree(options.file)
   solution = planner.solve(tree) catch e {
     reason = match e {
-      walk.Blocked(blocked) =>
+      planner.Blocked(blocked) =>
         "no setting keeps {tree.stages[blocked.stage].name} within its limits"
       search.NoDivider(_) => "no shared setting lets every port's output stay within its limits"
     }

@@ -5,6 +5,7 @@ part proofs/planner
 import ./continued_fraction { Ratio }
 import ./fraction { Fraction }
 import ./frequency { Frequency }
+import ./narrowing { is_blocked }
 import ./plan { Plan }
 import ./score { Score }
 import ./search
@@ -15,6 +16,9 @@ import ./tree { Tree }
 import ./walk
 
 pub data Solution { plan: Plan, examined: Size }
+
+// No setting gets this stage within its limits while the stages before it are within theirs.
+pub data Blocked { stage: Size }
 
 pub fn solve(tree: Tree) -> Solution {
   claim never panics except [search.too_many_settings]
@@ -31,10 +35,15 @@ pub fn solve(tree: Tree) -> Solution {
     every factors: List<Factor> { has_no_plan(tree, factors) }
   }
 
-  claim if fails walk.Blocked(blocked) { blocked.stage < tree.stages.size }
+  claim (fails Blocked(_)) == is_blocked(tree, tree.stages.size)
+  claim if fails Blocked(blocked) {
+    blocked.stage < tree.stages.size
+      and is_blocked(tree, blocked.stage + 1)
+      and not is_blocked(tree, blocked.stage)
+  }
 
   proof no_score_means_no_plan(tree)
-  choice = search.choose(tree)
+  choice = choose(tree)
   proof setting.all_are_listed(tree, choice.factors)
   found = Plan.of(tree, choice.factors) else panic("the search only chooses an allowed setting")
   proof if setting.output(tree, choice.factors) is some(clock)
@@ -44,6 +53,17 @@ pub fn solve(tree: Tree) -> Solution {
   }
 
   Solution { plan: found, examined: choice.examined }
+}
+
+// Searches the narrowed tree, which has the same settings and fewer dead ends.
+inline fn choose(tree: Tree) -> search.Choice {
+  proof narrowing.blocked_means_no_settings(tree)
+  narrowed = narrowing.narrow(tree, tree.stages.size)
+    else fail Blocked { stage: narrowing.blocked_stage(tree) }
+  proof same_scores(tree, narrowed)
+  search.choose(narrowed) catch walk.NoSetting(_) {
+    fail Blocked { stage: narrowing.blocked_stage(tree) }
+  }
 }
 
 // No other plan has a smaller worst error.

@@ -38,8 +38,7 @@ pub fn choose(tree: Tree, batch_size: BatchSize = 4096) -> Choice {
   }
 
   claim fails == every i in 0..settings.size { score_at(tree, i) is none }
-  claim (fails walk.Blocked(_)) == (settings.size == 0)
-  claim if fails walk.Blocked(blocked) { blocked.stage < tree.stages.size }
+  claim (fails walk.NoSetting(_)) == (settings.size == 0)
 
   var walk = Walk.start(tree), has_more = true, examined: Size = 0
   var record: Score? = none, factors = List<Factor>(), position: Size = 0

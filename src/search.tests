@@ -8,7 +8,7 @@ fn expect_the_models_choice(sample: Tree, batch_size: BatchSize) {
   settings = model.settings(sample, sample.stages.size)
   best = model.best_outcome(sample) else {
     if settings.is_empty() {
-      expect choose(sample, batch_size) fails walk.Blocked { .. }
+      expect choose(sample, batch_size) fails walk.NoSetting {}
     } else {
       expect choose(sample, batch_size) fails NoDivider {}
     }

@@ -55,6 +55,39 @@ pub fn Stage.allowed_factors(self, input: Frequency) -> Factors? {
   if first <= last { Factors { first: Int(first), last: Int(last) } } else { none }
 }
 
+// Narrows the limits on the stage's input, by what even its furthest factors can't bring within its
+// own limits. It rounds outward, so no input that the stage can use is left out.
+pub fn Stage.usable_inputs(self, limits: Limits) -> Limits? {
+  claim never panics
+  claim if result is some(usable) { limits.low <= usable.low and usable.high <= limits.high }
+  claim every input: Frequency, factor: Factor {
+    if allows(self, input, factor) and frequency.is_within(limits, input.numerator, input.divisor) {
+      result is some(usable) and frequency.is_within(usable, input.numerator, input.divisor)
+    }
+  }
+
+  (low, high) = (i128(@limits.low), i128(@limits.high))
+  (least, most) = match @operation {
+    :multiply => (low / @factors.last, ceil_div(high, @factors.first))
+    :divide => (low * @factors.first, high * @factors.last)
+  }
+
+  prove every input: Frequency, factor: Factor {
+    if allows(self, input, factor) {
+      least * input.divisor <= input.numerator <= most * input.divisor
+    }
+  } by {
+    if @operation is :multiply {
+      prove least * factor <= low and high <= most * factor
+      prove least * input.divisor * factor <= low * input.divisor
+      prove high * input.divisor <= most * input.divisor * factor
+    }
+  }
+
+  (lowest, highest) = (max(least, limits.low), min(most, limits.high))
+  if lowest <= highest { Limits { low: Int(lowest), high: Int(highest) } } else { none }
+}
+
 // The result fits if the factor is allowed, and the chain is one that a `Tree` accepts.
 pub fn Stage.output(self, input: Frequency, factor: Factor) -> Frequency {
   match @operation {

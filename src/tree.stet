@@ -35,7 +35,7 @@ pub spec fn divisor_bound(stages: [Stage], count: Int) -> Int {
   if last.operation is :divide { before * last.factors.last } else { before }
 }
 
-proof fn bound_grows(stages: [Stage], fewer: Int, more: Int) {
+pub proof fn bound_grows(stages: [Stage], fewer: Int, more: Int) {
   require 0 <= fewer <= more <= stages.size
   claim divisor_bound(stages, fewer) <= divisor_bound(stages, more)
 }

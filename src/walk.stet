@@ -8,12 +8,12 @@ import ./stage { Factor }
 import ./tree { Tree }
 
 // A position in the walk, with one level for each stage. A copy goes on independently.
-pub type Walk { levels: List<Level> = [], furthest_stage: Size = 0 }
+pub type Walk { levels: List<Level> = [] }
 
 data Level { factor: Factor, last_factor: Factor, input: Frequency }
 
-// No setting gets this stage within its limits while the stages before it are within theirs.
-pub data Blocked { stage: Size }
+// No setting keeps every stage within its limits.
+pub data NoSetting {}
 
 // Returns a walk that's at the first setting.
 pub fn Walk.start(tree: Tree) -> Walk {
@@ -21,10 +21,9 @@ pub fn Walk.start(tree: Tree) -> Walk {
   claim terminates
   claim fails == (setting.all(tree).size == 0)
   claim if succeeds { result.position(tree) == 0 }
-  claim if fails Blocked(blocked) { blocked.stage < tree.stages.size }
 
   var walk = Walk {}
-  if not walk.fill(tree) { fail Blocked { stage: walk.furthest_stage } }
+  if not walk.fill(tree) { fail NoSetting {} }
   walk
 }
 
@@ -119,15 +118,12 @@ fn Walk.fill(edit self, tree: Tree) -> Bool {
       and ahead(tree, @levels) == ahead(tree, old @levels)
   } else {
     ahead(tree, old @levels).size == 0
-      and @furthest_stage <= max(old @furthest_stage, tree.stages.size - 1)
-      and tree.stages.size > 0
   }
 
   while tree.stages.get(@levels.size) is some(next) {
     invariant is_path(tree, @levels) and ahead(tree, @levels) == ahead(tree, old @levels)
     decreases tries_left(tree, @levels)
 
-    @furthest_stage = max(@furthest_stage, @levels.size)
     input = @output(tree)
     allowed = next.allowed_factors(input)
     proof add_level(tree, @levels, input, allowed)
@@ -146,7 +142,6 @@ fn Walk.carry(edit self, tree: Tree) -> Bool {
   proved require is_path(tree, @levels)
   claim never panics
   claim terminates
-  claim @furthest_stage == old @furthest_stage
   claim if result { tries_left(tree, @levels) == tries_later(tree, old @levels) }
   claim if result {
     is_path(tree, @levels) and ahead(tree, @levels) == later(tree, old @levels)

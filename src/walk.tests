@@ -6,9 +6,8 @@ type Stride = Int where 1 <= it <= 20
 test "it visits the model's settings in order, at any stride" (seed: u64, stride: Stride) {
   sample = each(samples.small_and_wide(seed))
   expected = model.settings(sample, sample.stages.size)
-  var walk = Walk.start(sample) catch blocked {
-    expect not model.settings(sample, blocked.stage).is_empty()
-    expect model.settings(sample, blocked.stage + 1).is_empty()
+  var walk = Walk.start(sample) catch _ {
+    expect expected.is_empty()
     return
   }
 

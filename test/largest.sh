@@ -34,6 +34,17 @@ expect_line 'the smallest from 9,604 shared settings'
 expect_line '^x  *M=2266472389 N=3606817519 '
 expect_line '^y  *M=1501279816 N=3944507029 '
 
+# Dividers with 2^48 settings between them, of which the multiplier can use few.
+"$PROGRAM" > out <<'END'
+crystal 25MHz
+divide a bits=24 output=0..25MHz
+divide b bits=24 output=0..25MHz
+multiply pll bits=9 factors=16..400 output=400MHz..1.6GHz
+port x rate=115201 oversample=16 bits=6/12 tolerance=50ppm
+END
+# This count was worked out separately, in Python.
+expect_line 'the smallest from 12,599 shared settings'
+
 # A hundred thousand stages, and as many ports.
 awk 'BEGIN {
   print "crystal 25MHz"
@@ -43,3 +54,13 @@ awk 'BEGIN {
 }' | "$PROGRAM" > out
 expect_line 'the smallest from 63 shared settings'
 [ "$(grep -c ' ok$' out)" = 100000 ]
+
+# As many stages, of which one can't stay within its limits.
+code=0
+awk 'BEGIN {
+  print "crystal 25MHz"
+  for (i = 0; i < 100000; i++) print "multiply s" i " bits=1 output=0.." (i == 70001 ? "1MHz" : "1GHz")
+  print "port p rate=9600 bits=16/24 tolerance=1ppm"
+}' | "$PROGRAM" 2> out || code=$?
+[ "$code" = 3 ]
+expect_line 'no setting keeps s70001 within its limits'

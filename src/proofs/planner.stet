@@ -1,6 +1,22 @@
 // What the search's scores mean for the ports' dividers.
 part of planner
 
+proof fn same_scores(tree: Tree, narrowed: Tree) {
+  require narrowed.stages.size == tree.stages.size, narrowed.ports == tree.ports
+  require narrowing.agrees(tree, narrowed)
+  claim setting.all(narrowed) == setting.all(tree)
+  claim every at in 0..setting.all(tree).size {
+    search.score_at(narrowed, at) == search.score_at(tree, at)
+  }
+
+  narrowing.same_settings(tree, narrowed)
+  prove every at in 0..setting.all(tree).size {
+    search.score_at(narrowed, at) == search.score_at(tree, at)
+  } by {
+    setting.all_are_listed(tree, setting.all(tree)[at])
+  }
+}
+
 // No port of a plan is further off than the worst error of its setting's score.
 proof fn score_bounds_plan(tree: Tree, found: Plan, clock: Frequency, best: Score) {
   require Score.of(tree.ports, clock) == best, plan.is_tuned(tree, clock, found.ports)

@@ -1,0 +1,121 @@
+// Narrows each stage's limits to the outputs that the stages after it can use. The walk only looks
+// at one stage at a time, so it would otherwise try every factor that leads to a dead end.
+part proofs/narrowing
+
+import ./frequency
+import ./setting
+import ./stage { Factor, Stage }
+import ./tree { Tree, bound_grows, divisor_bound }
+import ./walk { Walk }
+
+// Returns the tree with just its first `count` stages, and their limits narrowed. If it's none,
+// those stages have no allowed setting.
+pub fn narrow(tree: Tree, count: Size) -> Tree? {
+  require count <= tree.stages.size
+  claim never panics
+  claim terminates
+  claim if result is some(narrowed) {
+    narrowed.stages.size == count and narrowed.ports == tree.ports and agrees(tree, narrowed)
+  } else {
+    is_blocked(tree, count)
+  }
+
+  var stages = copy tree.stages[..count]
+  prove every factors: List<Factor> { keeps(tree, stages, factors) } by {
+    own_limits_keep(tree, count, factors)
+  }
+
+  for at in reverse 1..count {
+    invariant stages.size == count and is_narrower(tree, stages)
+    invariant every factors: List<Factor> { keeps(tree, stages, factors) }
+
+    prove every factors: List<Factor> {
+      if factors.size == count and setting.output(tree, factors) is not none {
+        stages[at].usable_inputs(stages[at - 1].limits) is some(usable)
+          and passes(tree, factors[..at], usable)
+      }
+    } by {
+      input_is_usable(tree, stages, at, factors)
+    }
+
+    stages[at - 1].limits = try stages[at].usable_inputs(stages[at - 1].limits)
+  }
+
+  proof same_divisor_bound(tree, stages, count)
+  proof bound_grows(tree.stages, count, tree.stages.size)
+  narrowed = Tree { ..tree, stages }
+  prove every factors: List<Factor> {
+    if factors.size == count {
+      setting.output(narrowed, factors) == setting.output(tree, factors)
+    }
+  } by {
+    same_output(tree, narrowed, factors, count)
+  }
+
+  narrowed
+}
+
+// No setting is lost or gained, and each gives the same clock.
+pub spec fn agrees(tree: Tree, narrowed: Tree) -> Bool {
+  every factors: List<Factor> {
+    if factors.size == narrowed.stages.size {
+      setting.output(narrowed, factors) == setting.output(tree, factors)
+    }
+  }
+}
+
+pub proof fn same_settings(tree: Tree, narrowed: Tree) {
+  require narrowed.stages.size == tree.stages.size, agrees(tree, narrowed)
+  claim setting.all(narrowed) == setting.all(tree)
+
+  same_completions(tree, narrowed, [], 1)
+}
+
+pub proof fn blocked_means_no_settings(tree: Tree) {
+  claim is_blocked(tree, tree.stages.size) == (setting.all(tree).size == 0)
+
+  if setting.all(tree).first() is some(first) { setting.all_are_listed(tree, first) }
+  prove every factors: List<Factor> {
+    setting.all(tree).has(factors) == setting.is_allowed(tree, factors)
+  } by {
+    setting.all_are_listed(tree, factors)
+  }
+}
+
+// No setting keeps all of the first `count` stages within their limits.
+pub spec fn is_blocked(tree: Tree, count: Int) -> Bool {
+  every factors: List<Factor> {
+    if factors.size == count { setting.output(tree, factors) is none }
+  }
+}
+
+// Returns the stage that no setting keeps within its limits while those before it are within
+// theirs.
+pub fn blocked_stage(tree: Tree) -> Size {
+  proved require is_blocked(tree, tree.stages.size)
+  claim never panics
+  claim terminates
+  claim result < tree.stages.size and is_blocked(tree, result + 1) and not is_blocked(tree, result)
+
+  prove setting.output(tree, List<Factor>()) is not none
+  var open: Size = 0, blocked = tree.stages.size
+  while blocked - open > 1 {
+    invariant open < blocked <= tree.stages.size
+    invariant is_blocked(tree, blocked) and not is_blocked(tree, open)
+
+    middle = open + (blocked - open) / 2
+    if has_setting(tree, middle) { open = middle } else { blocked = middle }
+  }
+
+  open
+}
+
+fn has_setting(tree: Tree, count: Size) -> Bool {
+  require count <= tree.stages.size
+  claim result == not is_blocked(tree, count)
+
+  narrowed = narrow(tree, count) else return false
+  proof blocked_means_no_settings(narrowed)
+  _ = Walk.start(narrowed) catch _ { return false }
+  true
+}

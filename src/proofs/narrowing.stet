@@ -1,0 +1,99 @@
+// Why narrowing a tree's limits leaves it the same settings.
+part of narrowing
+
+// These are the tree's first stages, with limits that are no wider.
+spec fn is_narrower(tree: Tree, stages: [Stage]) -> Bool {
+  stages.size <= tree.stages.size and every at, part in stages {
+    part.operation == tree.stages[at].operation
+      and part.factors == tree.stages[at].factors
+      and tree.stages[at].limits.low <= part.limits.low
+      and part.limits.high <= tree.stages[at].limits.high
+  }
+}
+
+// If the tree allows these factors, each stage's output is also within its narrower limits.
+spec fn keeps(tree: Tree, stages: [Stage], factors: [Factor]) -> Bool {
+  if factors.size == stages.size and setting.output(tree, factors) is not none {
+    every at, part in stages { passes(tree, factors[..at + 1], part.limits) }
+  }
+}
+
+spec fn passes(tree: Tree, factors: [Factor], limits: frequency.Limits) -> Bool {
+  setting.output(tree, factors) is some(clock)
+    and frequency.is_within(limits, clock.numerator, clock.divisor)
+}
+
+proof fn own_limits_keep(tree: Tree, count: Int, factors: [Factor]) {
+  require 0 <= count <= tree.stages.size
+  claim keeps(tree, tree.stages[..count], factors)
+
+  if factors.size == count and setting.output(tree, factors) is not none {
+    prove every at in 0..count { passes(tree, factors[..at + 1], tree.stages[at].limits) } by {
+      setting.start_is_allowed(tree, factors, at + 1)
+    }
+  }
+}
+
+// An allowed setting gives each stage an input that it can use.
+proof fn input_is_usable(tree: Tree, stages: [Stage], at: Int, factors: [Factor]) {
+  require is_narrower(tree, stages), keeps(tree, stages, factors), 0 < at < stages.size
+  claim if factors.size == stages.size and setting.output(tree, factors) is not none {
+    stages[at].usable_inputs(stages[at - 1].limits) is some(usable)
+      and passes(tree, factors[..at], usable)
+  }
+
+  if factors.size == stages.size and setting.output(tree, factors) is not none {
+    prove passes(tree, factors[..at], stages[at - 1].limits)
+    prove passes(tree, factors[..at + 1], stages[at].limits)
+    prove setting.output(tree, factors[..at]) is some(input)
+      and stage.allows(stages[at], input, factors[at])
+  }
+}
+
+proof fn same_divisor_bound(tree: Tree, stages: [Stage], count: Int) {
+  require is_narrower(tree, stages), 0 <= count <= stages.size
+  claim divisor_bound(stages, count) == divisor_bound(tree.stages, count)
+
+  if count > 0 { same_divisor_bound(tree, stages, count - 1) }
+}
+
+proof fn same_output(tree: Tree, narrowed: Tree, factors: [Factor], count: Int) {
+  require narrowed.crystal == tree.crystal, is_narrower(tree, narrowed.stages)
+  require keeps(tree, narrowed.stages, factors), 0 <= count <= factors.size == narrowed.stages.size
+
+  spec start = factors[..count]
+  claim if setting.output(narrowed, start) is not none
+      or setting.output(tree, factors) is not none {
+    setting.output(narrowed, start) == setting.output(tree, start)
+  }
+
+  if count > 0 {
+    same_output(tree, narrowed, factors, count - 1)
+    prove start[..count - 1] == factors[..count - 1]
+    prove if setting.output(tree, factors) is not none {
+      passes(tree, start, narrowed.stages[count - 1].limits)
+    }
+  }
+}
+
+// A tree's list of settings depends only on which whole settings it allows.
+proof fn same_completions(tree: Tree, narrowed: Tree, start: [Factor], least: Int) {
+  require narrowed.stages.size == tree.stages.size, agrees(tree, narrowed)
+  claim setting.completions(narrowed, start, least) == setting.completions(tree, start, least)
+  decreases (tree.stages.size - start.size, (1 << 33) - least)
+
+  if start.size < tree.stages.size and 1 <= least < 1 << 33 {
+    longer = start + [Factor(least)]
+    same_completions(tree, narrowed, longer, 1)
+    same_completions(tree, narrowed, start, least + 1)
+    dead_end_is_empty(tree, longer, 1)
+    dead_end_is_empty(narrowed, longer, 1)
+  }
+}
+
+proof fn dead_end_is_empty(tree: Tree, start: [Factor], least: Int) {
+  claim if setting.output(tree, start) is none { setting.completions(tree, start, least).size == 0 }
+  decreases (1 << 33) - least
+
+  if 1 <= least < 1 << 33 { dead_end_is_empty(tree, start, least + 1) }
+}
