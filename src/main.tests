@@ -116,6 +116,13 @@ test "input that can't be used exits with 2" with scenarios {
   })
 }
 
+test "a name that would print like another row's is refused" with scenarios {
+  with_tool(() => {
+    name = each("crystal", "console\u{200e}", "console\u{200b}")
+    expect run_command("", input: small.replace("keypad", name)).exit_code == 2
+  })
+}
+
 test "--help shows the format, and an unknown option exits with 2" with scenarios {
   with_tool(() => {
     expect run_command("--help").stdout.contains("crystal 25MHz")
