@@ -123,6 +123,43 @@ test "a name that would print like another row's is refused" with scenarios {
   })
 }
 
+const plain_pieces = ["a", "A", "é", "crystal"]
+
+// An accent that's typed apart, invisible characters, and those that are printed as U+FFFD.
+const odd_pieces = ["e\u{301}", "\u{200b}", "\u{200e}", "\u{1}", "\u{202e}", "\u{fffd}"]
+
+fn draw_name(edit rng: random.Rng, pieces: [Str]) -> Text {
+  List.filled_by(rng.between(1, 2), _ => pieces[rng.below(pieces.size)]).join("")
+}
+
+// Whether the reader sees a name on each row of the first table, and never the same one twice.
+fn has_distinct_rows(stdout: Str) -> Bool {
+  rows = stdout.cut_text("\n\n").0.lines()
+  names = rows[1..].map(row => row.cut(' ').0.replace("\u{200b}", "").replace("e\u{301}", "é"))
+  not names.has("") and Set.of(names).size == names.size
+}
+
+test "each row has a name of its own, and plain ones that differ are accepted" (seed: u64)
+    with scenarios {
+  var rng = random.new(seed)
+  with_tool(() => {
+    for _ in 0..20 {
+      is_plain = rng.below(3) == 0
+      pieces = if is_plain { copy plain_pieces[..] } else { plain_pieces[..] + odd_pieces[..] }
+      names = List.filled_by(3, _ => draw_name(edit rng, pieces))
+      input =
+        small.replace("pll", names[0]).replace("console", names[1]).replace("keypad", names[2])
+      printed = run_command("", input: input)
+      if is_plain {
+        expect (printed.exit_code == 0) == (Set.of(names + ["crystal"]).size == 4)
+      }
+
+      expect printed.exit_code == 2
+        or (printed.exit_code == 0 and has_distinct_rows(printed.stdout))
+    }
+  })
+}
+
 test "--help shows the format, and an unknown option exits with 2" with scenarios {
   with_tool(() => {
     expect run_command("--help").stdout.contains("crystal 25MHz")
