@@ -20,3 +20,4 @@
 - A shared setting that leaves some port with no allowed divider counts as examined, and is never chosen.
 - A frequency or a rate that's exactly halfway between two printed decimals is rounded to the even one.
 - Only a description's first mistake is reported. A number with too many decimal places is refused, and never rounded.
+- Two names count as the same if they differ only in invisible or control characters, or in how an accent was typed. A name with nothing visible is refused.

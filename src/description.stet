@@ -1,6 +1,7 @@
 // Reads the text that describes a tree. README.md gives its format.
 must only panic explicitly
 
+import unicode
 import ./continued_fraction { Capacity }
 import ./frequency { Limits, Millihertz }
 import ./quantity
@@ -42,7 +43,7 @@ type Draft {
   crystal: Millihertz? = none,
   stages: List<Stage> = [],
   ports: List<SerialPort> = [],
-  names: Set<Text> = Set(),
+  names: Set<Text> = Set(),  // of the report's rows, as `visible` gives them
 }
 
 fn Draft.add(edit self, words: [Str]) {
@@ -51,6 +52,7 @@ fn Draft.add(edit self, words: [Str]) {
     if @crystal is not none { fail problem("there's already a crystal") }
     [_, value] = words else fail problem("a crystal has just a frequency, as in: crystal 25MHz")
     @crystal = read_frequency("crystal {value}", value)
+    @names.add("crystal")
   } else if Operation.from_name(kind) is some(operation) {
     fields = @begin_part(words)
     if not @ports.is_empty() { fail problem("the stages have to come before the ports") }
@@ -66,13 +68,12 @@ fn Draft.add(edit self, words: [Str]) {
 // Begins a stage or a port, whose words are its kind, its name and its fields.
 fn Draft.begin_part(edit self, words: [Str]) -> Fields {
   if @crystal is none { fail problem("the crystal has to come first") }
-  if words.size < 2 or words[1].contains("=") {
+  if words.size < 2 or words[1].contains("=") or visible(words[1]).is_empty() {
     fail problem("expected a name after the first word")
   }
 
   name = words[1]
-  if @names.has(name) { fail problem("the name {name} is already in use") }
-  @names.add(name)
+  if not @names.add(visible(name)) { fail problem("the name {name} is already in use") }
 
   var values = Map<Text, Text>()
   for word in words[2..] {
@@ -82,6 +83,18 @@ fn Draft.begin_part(edit self, words: [Str]) -> Fields {
   }
 
   Fields { name, values }
+}
+
+// What a reader can make out of a name. A table prints U+FFFD for any control character.
+fn visible(name: Str) -> Text {
+  var kept = ""
+  for c in name.chars {
+    if unicode.is_printable(c) and not unicode.is_default_ignorable(c) and c != '\u{fffd}' {
+      kept.push_char(c)
+    }
+  }
+
+  unicode.nfc(kept)
 }
 
 // A part's name, and its key=value words.

@@ -80,6 +80,8 @@ test mistake_after {
   sample, ""                     => "0: there's no crystal"
   "pll ", ""                     => "4: expected a name after the first word"
   "teletype", "pll"              => "7: the name pll is already in use"
+  "teletype", "crystal"          => "7: the name crystal is already in use"
+  "teletype", "\u{200b}"         => "7: expected a name after the first word"
   "offset=1", "offset"           => "5: expected key=value, but found offset"
   "offset=1", "bits=3"           => "5: bits= is given twice"
   "offset=1", "ofset=1"          => "5: unknown key ofset, where the keys are bits, output, offset, factors"
