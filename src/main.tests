@@ -187,7 +187,7 @@ test "a wide divider isn't walked past the values that the next stage can use" w
 
 test "output that's lost exits with 4" with scenarios {
   with_tool(() => {
-    process = start_command("tree")
+    process = start_command(each("tree", "--help"))
     process.close_output()
     expect process.wait_for_exit(1m) == 4
   })
