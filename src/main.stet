@@ -44,7 +44,19 @@ fn read_tree(file: cli.FileOrDash?) -> Tree {
   }
 }
 
-fn run(options: Options) -> u8 {
+fn print(text: Str) {
+  io.write_stdout(text) catch e {
+    fail Failure { exit_code: exit_output_lost, message: "the output is incomplete: {e}" }
+  }
+}
+
+fn run() -> u8 {
+  options = cli.read<Options>("clockplan", prints_help: false) catch e {
+    if e.reason is not :help { return cli.report(e) }
+    print(e.help.map(line => "{line}\n").join(""))
+    return 0
+  }
+
   tree = read_tree(options.file)
   solution = planner.solve(tree) catch e {
     reason = match e {
@@ -56,16 +68,12 @@ fn run(options: Options) -> u8 {
     fail Failure { exit_code: exit_no_plan, message: reason }
   }
 
-  io.write_stdout(report.text(tree, solution.plan, solution.examined)) catch e {
-    fail Failure { exit_code: exit_output_lost, message: "the output is incomplete: {e}" }
-  }
-
+  print(report.text(tree, solution.plan, solution.examined))
   if solution.plan.flagged_count() > 0 { exit_flagged } else { 0 }
 }
 
 fn main() -> u8 {
-  options = cli.read<Options>("clockplan") catch e { return cli.report(e) }
-  run(options) catch failure {
+  run() catch failure {
     io.report(failure.exit_code, "clockplan: {system.unquoted_line(failure.message)}")
   }
 }
