@@ -94,7 +94,7 @@ Proved, for every tree within the bounds above:
 - A plan is found whenever one exists. If the stages can't all stay within their limits, the one that's blamed is the first that can't.
 - The plan's frequencies and errors are the ones that its register values give, and a port is flagged exactly when its exact error is above its tolerance.
 - The search examines and counts every allowed setting once, unless it stops at the first with no error at all. Of settings with the same worst error, it picks the one with the fewest flagged ports, and then the lowest register values.
-- The search and the planning always end, and can't overflow or crash, unless they run out of memory or examine over 2^56 settings, which would take decades.
+- The search and the planning always end, and can't overflow or crash, unless they run out of memory, or the tree has over 2^56 settings, which would take decades to examine.
 - Nothing overflows or goes out of range in this program's own code for reading and printing either. That leaves out the libraries that it calls there.
 - The report is only ever given such a plan. Its functions for rounding give the nearest 0.001 Hz, and round an error up by less than 0.000001 ppm, to a number that's above a port's tolerance exactly when it's flagged. The plan's worst error is the largest of its ports'.
 

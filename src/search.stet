@@ -70,7 +70,7 @@ pub fn choose(tree: Tree, batch_size: BatchSize = 4096) -> Choice {
       invariant leads(tree, examined, record, position) and not outranks(earlier, record)
 
       proof merge(tree, examined, earlier, record, position, batch)
-      end = Size.of(examined + batch.size) else too_many_settings()
+      end = Size.of(examined + batch.size) else too_many_settings(tree)
       if batch.winner is some(winner) and winner.score.beats(record) {
         record = winner.score
         position = examined + winner.at
@@ -109,7 +109,12 @@ pub spec fn is_first_best(tree: Tree, at: Int) -> Bool {
 }
 
 // At the speed in README.md, this would take over 80 years.
-pub fn too_many_settings() -> never { panic("more than 2^56 shared settings were examined") }
+pub fn too_many_settings(tree: Tree) -> never {
+  // The claims let this panic off, so it mustn't be reached for any smaller search.
+  proved require setting.all(tree).size > 1 << 56
+
+  panic("more than 2^56 shared settings were examined")
+}
 
 data Batch { size: Size, winner: score.Winner? }
 
