@@ -1,5 +1,5 @@
-// Finds a tree's best plan. Its claims are about registers and frequencies, and say nothing of how
-// the search lists, scores or ranks the settings.
+// Finds a tree's best plan. The claim that it's unbeaten is about registers and frequencies, and
+// doesn't rely on how the search lists, scores or ranks the settings.
 part proofs/planner
 
 import ./continued_fraction { Ratio }
@@ -27,8 +27,10 @@ pub fn solve(tree: Tree) -> Solution {
     plan.is_right(tree, result.plan) and is_unbeaten(tree, result.plan)
   }
 
-  claim if succeeds and result.plan.ports.any(part => part.error.numerator > 0) {
-    result.examined == setting.all(tree).size
+  claim if succeeds {
+    any at in 0..setting.all(tree).size {
+      search.is_first_best(tree, at) and is_from(tree, at, result)
+    }
   }
 
   claim if fails {
@@ -52,7 +54,9 @@ pub fn solve(tree: Tree) -> Solution {
     best_is_unbeaten(tree, found, best)
   }
 
-  Solution { plan: found, examined: choice.examined }
+  solution = Solution { plan: found, examined: choice.examined }
+  prove search.is_first_best(tree, choice.position) and is_from(tree, choice.position, solution)
+  solution
 }
 
 // Searches the narrowed tree, which has the same settings and fewer dead ends.
@@ -64,6 +68,16 @@ inline fn choose(tree: Tree) -> search.Choice {
   search.choose(narrowed) catch walk.NoSetting(_) {
     fail Blocked { stage: narrowing.blocked_stage(tree) }
   }
+}
+
+// The plan has the factors of the setting at this position. Every setting was counted, or just
+// those up to this one if it has no error.
+spec fn is_from(tree: Tree, position: Int, solution: Solution) -> Bool {
+  settings = setting.all(tree)
+  is_exact = every part in solution.plan.ports { part.error.numerator == 0 }
+  settings.get(position) is some(factors)
+    and solution.plan.stages.map(part => part.factor) == factors
+    and solution.examined == if is_exact { position + 1 } else { settings.size }
 }
 
 // No other plan has a smaller worst error.
