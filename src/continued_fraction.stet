@@ -45,6 +45,7 @@ pub fn bracket(target: Target, capacity: Capacity) -> Bracket {
   }
 
   loop {
+    // The ends stay neighbors, on either side of the target.
     invariant surrounds(below, above, target)
 
     if below.gap == 0 { return Bracket { below: below.ratio, above: below.ratio } }

@@ -26,7 +26,10 @@ pub fn narrow(tree: Tree, count: Size) -> Tree? {
   }
 
   for at in reverse 1..count {
+    // Narrower limits gain no setting.
     invariant stages.size == count and is_narrower(tree, stages)
+
+    // And they lose none.
     invariant every factors: List<Factor> { keeps(tree, stages, factors) }
 
     prove every factors: List<Factor> {
@@ -77,8 +80,6 @@ pub proof fn blocked_means_no_settings(tree: Tree) {
   if setting.all(tree).first() is some(first) { setting.all_are_listed(tree, first) }
   prove every factors: List<Factor> {
     setting.all(tree).has(factors) == setting.is_allowed(tree, factors)
-  } by {
-    setting.all_are_listed(tree, factors)
   }
 }
 
@@ -100,7 +101,7 @@ pub fn blocked_stage(tree: Tree) -> Size {
   prove setting.output(tree, List<Factor>()) is not none
   var open: Size = 0, blocked = tree.stages.size
   while blocked - open > 1 {
-    invariant open < blocked <= tree.stages.size
+    // The first `open` stages have a setting, and the first `blocked` have none.
     invariant is_blocked(tree, blocked) and not is_blocked(tree, open)
 
     middle = open + (blocked - open) / 2

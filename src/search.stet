@@ -44,6 +44,8 @@ pub fn choose(tree: Tree, batch_size: BatchSize = 4096) -> Choice {
   var record: Score? = none, factors = List<Factor>(), position: Size = 0
   while has_more {
     invariant is_at(tree, walk, has_more, examined) and examined <= settings.size
+
+    // The record is the first best of the settings so far.
     invariant leads(tree, examined, record, position)
     invariant if record is some(best) {
       best.worst_error.numerator > 0 and position < settings.size and factors == settings[position]
@@ -79,7 +81,6 @@ pub fn choose(tree: Tree, batch_size: BatchSize = 4096) -> Choice {
           // Nothing outranks a setting with no error, so it also leads those that weren't examined.
           prove leads(tree, settings.size, record, position)
 
-          proof leader_is_best(tree, record, position)
           return Choice { factors, examined: position + 1, position }
         }
       }

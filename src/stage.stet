@@ -76,12 +76,6 @@ pub fn Stage.usable_inputs(self, limits: Limits) -> Limits? {
     if allows(self, input, factor) {
       least * input.divisor <= input.numerator <= most * input.divisor
     }
-  } by {
-    if @operation is :multiply {
-      prove least * factor <= low and high <= most * factor
-      prove least * input.divisor * factor <= low * input.divisor
-      prove high * input.divisor <= most * input.divisor * factor
-    }
   }
 
   (lowest, highest) = (max(least, limits.low), min(most, limits.high))

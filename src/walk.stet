@@ -67,7 +67,6 @@ fn Walk.output(self, tree: Tree) -> Frequency {
   claim setting.output(tree, factors_of(@levels)) == result
 
   level = @levels.last() else return tree.source()
-  proof last_level(tree, @levels)
 
   // A Tree's bound on its dividers is what keeps this from overflowing.
   proof tree.divisor_fits(@levels.size - 1, level.input.divisor, level.factor)

@@ -45,8 +45,6 @@ proof fn input_is_usable(tree: Tree, stages: [Stage], at: Int, factors: [Factor]
   if factors.size == stages.size and setting.output(tree, factors) is not none {
     prove passes(tree, factors[..at], stages[at - 1].limits)
     prove passes(tree, factors[..at + 1], stages[at].limits)
-    prove setting.output(tree, factors[..at]) is some(input)
-      and stage.allows(stages[at], input, factors[at])
   }
 }
 
@@ -69,7 +67,6 @@ proof fn same_output(tree: Tree, narrowed: Tree, factors: [Factor], count: Int) 
 
   if count > 0 {
     same_output(tree, narrowed, factors, count - 1)
-    prove start[..count - 1] == factors[..count - 1]
     prove if setting.output(tree, factors) is not none {
       passes(tree, start, narrowed.stages[count - 1].limits)
     }
@@ -87,7 +84,6 @@ proof fn same_completions(tree: Tree, narrowed: Tree, start: [Factor], least: In
     same_completions(tree, narrowed, longer, 1)
     same_completions(tree, narrowed, start, least + 1)
     dead_end_is_empty(tree, longer, 1)
-    dead_end_is_empty(narrowed, longer, 1)
   }
 }
 

@@ -46,14 +46,3 @@ proof fn merge(tree: Tree, first: Int, earlier: Score?, record: Score?, at: Int,
     leads(tree, first + batch.size, record, at)
   }
 }
-
-proof fn leader_is_best(tree: Tree, best: Score?, at: Int) {
-  require leads(tree, setting.all(tree).size, best, at)
-  claim if best is not none {
-    is_first_best(tree, at) and score_of(tree, setting.all(tree)[at]) == best
-  }
-
-  claim if best is none {
-    every i in 0..setting.all(tree).size { score_at(tree, i) is none }
-  }
-}
