@@ -53,7 +53,7 @@ The `exactly` columns are in lowest terms. The decimals beside them are rounded 
 ## Describing a tree
 The `crystal` comes first, then any number of stages in the order that the clock passes through them, and then the ports, which all share the last stage's output. Each stage and port has a name of its own, which can't be `crystal`. `#` begins a comment.
 
-A frequency is a decimal number with `Hz`, `kHz`, `MHz`, `GHz` or no unit. A range is `LOW..HIGH`, with both ends allowed, or a single value.
+A frequency is a decimal number with `Hz`, `kHz`, `MHz`, `GHz` or no unit. A range is `LOW..HIGH`, with both ends allowed, or a single value. Each end needs its own unit: `400..1600MHz` starts at 400 Hz.
 
 A `multiply` or `divide` stage has one register:
 
