@@ -116,6 +116,55 @@ test "input that can't be used exits with 2" with scenarios {
   })
 }
 
+test "a range whose unit is only on its high end is refused" with scenarios {
+  pll = """
+    crystal 25MHz
+    multiply pll bits=6 output=RANGE
+    divide post bits=3 offset=1 output=20MHz..200MHz
+    port midi rate=31250 oversample=16 bits=1/16 tolerance=1%
+    """
+  console = """
+    crystal 16MHz
+    port console rate=9600 oversample=16 bits=1/16 tolerance=2% output=RANGE
+    """
+  (template, range) = each((pll, "400..800MHz"), (pll, "0.4..1.6GHz"), (console, "200..900kHz"))
+  with_tool(() => {
+    expect run_command("", input: template.replace("RANGE", range))
+      == refusal(2, "line 2: output={range}: the low end needs its own unit, as in 1MHz..25MHz")
+  })
+}
+
+test "a range that can only mean one thing needs no unit on each end" with scenarios {
+  input = """
+    crystal 25MHz
+    divide pre bits=2 output=0.0..25MHz
+    multiply pll bits=6 factors=16..32 output=400Hz..800MHz
+    divide post bits=3 offset=1 output=20MHz..200000000
+    port midi rate=31250 oversample=16 bits=1/16 tolerance=1% output=0..1MHz
+    port teletype rate=50 oversample=16 bits=1/16 tolerance=1% output=400..1600Hz
+    """
+  stdout = """
+    part      register     effect       output (Hz)  exactly
+    crystal                            25000000.000  25000000
+    pre       1            / 1         25000000.000  25000000
+    pll       16           x 16       400000000.000  400000000
+    post      7            / 8         50000000.000  50000000
+    midi      M=1 N=100    x 1/100       500000.000  500000
+    teletype  M=1 N=62500  x 1/62500        800.000  800
+
+    port      wanted       rate  exactly  error (ppm)  tolerance  verdict
+    midi       31250  31250.000  31250       0.000000      10000  ok
+    teletype      50     50.000  50          0.000000      10000  ok
+
+    Every rate is exact, so the search stopped after 7 shared settings.
+    Every port is within its tolerance.
+
+    """
+  with_tool(() => {
+    expect run_command("", input: input) == CommandResult { stdout }
+  })
+}
+
 test "a name that would print like another row's is refused" with scenarios {
   with_tool(() => {
     name = each("crystal", "console\u{200e}", "console\u{200b}")
