@@ -1,3 +1,4 @@
+import random
 import ./samples
 import ./writer
 
@@ -133,4 +134,63 @@ test "dividers too wide for exact arithmetic are refused" {
   wide = "offset=1 bits=32\ndivide more output=0..1GHz offset=1 bits="
   expect mistake_after("offset=1 bits=3", "{wide}16") == "accepted"
   expect mistake_after("offset=1 bits=3", "{wide}17").contains("more than 2^48")
+}
+
+// Each suffix comes with how many millihertz make a thousandth of it.
+const suffixes = [("", 1), ("Hz", 1), ("kHz", 1000), ("MHz", 1_000_000), ("GHz", 1_000_000_000)]
+
+// Draws a number in thousandths, often zero, and a way to write it.
+fn draw_number(edit rng: random.Rng) -> (Int, Text) {
+  thousandths = rng.below(51) * 10.pow(rng.below(4)) * min(rng.below(4), 1)
+  text = "{thousandths / 1000}.{(thousandths % 1000).zero_pad(3)}"
+  (thousandths, if rng.below(2) == 0 { "0{text}0" } else { text.without_trailing_zeros() })
+}
+
+// The limits that a stage or a port gets from this range, or none if it's refused.
+fn limits_read(range: Str, is_stage: Bool) -> Limits? {
+  before = if is_stage { "0..200MHz" } else { "1MHz..2MHz" }
+  parsed = parse(sample.replace(before, range)) catch _ { return none }
+  if is_stage { parsed.stages[1].limits } else { parsed.ports[0].limits }
+}
+
+test "a limit is never looser than it would be with its one unit on both ends" (seed: u64) {
+  var rng = random.new(seed)
+  (suffix, scale) = each(suffixes)
+  for _ in 0..20 {
+    ((low, low_text), (high, high_text)) = (draw_number(edit rng), draw_number(edit rng))
+    for range in ["{low_text}..{high_text}{suffix}", "{low_text}{suffix}..{high_text}"] {
+      if limits_read(range, rng.below(2) == 0) is some(limits) {
+        expect limits.low >= low * scale and limits.high <= high * scale
+      }
+    }
+  }
+}
+
+test "each end is read in its own unit, unless the low end could be in two" (seed: u64) {
+  var rng = random.new(seed)
+  for (low_suffix, low_scale) in suffixes {
+    for (high_suffix, high_scale) in suffixes {
+      ((low, low_text), (high, high_text)) = (draw_number(edit rng), draw_number(edit rng))
+      range = "{low_text}{low_suffix}..{high_text}{high_suffix}"
+      written = (low * low_scale, high * high_scale)
+      is_unclear = low_suffix == "" and low * high_scale != written.0
+      is_valid = not is_unclear and written.0 <= written.1 and high > 0
+      expect limits_read(range, rng.below(2) == 0).map(limits => (limits.low, limits.high))
+        == if is_valid { some(written) } else { none }
+      expect mistake_after("0..200MHz", range).contains("needs its own unit") == is_unclear
+    }
+  }
+}
+
+// The low end may only be too fine, or above the high end, because it was taken to be in hertz.
+test "a missing unit is reported before a number that's out of range" {
+  range = each("0.0004..1.6GHz", "4000..3kHz", "99999999999999999999..1MHz", "1..51GHz")
+  expect mistake_after("0..200MHz", range)
+    == "5: output={range}: the low end needs its own unit, as in 1MHz..25MHz"
+}
+
+test "a range with an end that isn't a frequency isn't blamed on a missing unit" {
+  range = each("..1MHz", "x..1MHz", "-5..1MHz", "4mhz..8MHz", "4..8mHz", "4..MHz", "1..2..3MHz")
+  expect mistake_after("0..200MHz", range)
+    == "5: output={range}: expected LOW..HIGH, up to 50GHz, as in 1MHz..25MHz"
 }
