@@ -3,7 +3,6 @@
 ## Open questions
 - **Is the "worst error" in parts per million, or relative to each port's tolerance?** It's taken in parts per million. So when tolerances differ, the chosen plan may flag a strict port that a plan with a larger worst error would have satisfied. Give the example's `console` a tolerance of 1ppm and it's flagged, although `prediv` at 1 and `post` dividing by 5 would bring every port within its tolerance. The alternative is to rank by error over tolerance, or by the fewest flags first.
 - **What kind of fractional divider does a port have?** It's taken to have a numerator register and a denominator register, which is the kind that continued fractions solve. A divider with a whole part and a fixed number of fraction bits can't be described.
-- **Should a range's unit cover both of its ends?** Each end has its own, so `output=400..1600MHz` starts at 400 Hz. Written that way, the example runs its PLL at 394 MHz and exits with 0. The alternatives are to refuse a range whose low end is bare and isn't 0 when its high end has a unit, or to read it as 400 MHz.
 
 ## Rules that must always hold
 1. Every value that I'm told to write fits its register.
@@ -13,6 +12,7 @@
 5. A port outside its tolerance is always flagged, by however little it misses, and one inside it never is.
 6. The rates and errors that I read are the ones that the printed register values give.
 7. Any description within README.md's bounds gets a plan if it has one, and never overflows.
+8. A limit is never taken as looser than I meant because I wrote its unit only once.
 
 ## Other rules
 - Of shared settings with the same worst error, the one with the fewest flagged ports wins, and then the one with the lowest register values, first stage first.
@@ -21,5 +21,6 @@
 - A shared setting that leaves some port with no allowed divider counts as examined, and is never chosen.
 - A frequency or a rate that's exactly halfway between two printed decimals is rounded to the even one.
 - Only a description's first mistake is reported. A number with too many decimal places is refused, and never rounded.
+- A range's unit covers only its own end, and README.md says which ranges are therefore refused. The message asks for the low end's unit even if the range is also backward, too fine or past a bound, but not if an end isn't a number with a known unit.
 - A line ends with LF or CR LF. A CR by itself counts as a space, so it doesn't end a comment.
 - Two names count as the same if they differ only in invisible or control characters, or in how an accent was typed. A name with nothing visible is refused.

@@ -162,6 +162,10 @@ fn read_frequency(label: Str, text: Str) -> Millihertz {
 }
 
 fn read_limits(text: Str) -> Limits {
+  if quantity.lacks_low_unit(text) {
+    fail problem("output={text}: the low end needs its own unit, as in 1MHz..25MHz")
+  }
+
   if quantity.range(text, quantity.millihertz) is some((low, high))
       and 0 <= low <= high
       and 1 <= high <= frequency.max_millihertz {

@@ -28,15 +28,36 @@ pub fn range(text: Str, read_end: fn(Str) -> Int?) -> (Int, Int)? {
   if low <= high { (low, high) } else { none }
 }
 
+// Whether it's a range like "400..800MHz", whose low end could be 400 Hz or 400 MHz. It goes by how
+// the ends are written, since their values depend on the answer.
+pub fn lacks_low_unit(text: Str) -> Bool {
+  (before, some(after)) = text.cut_text("..") else return false
+  low = numeral(before, frequency_units) else return false
+  high = numeral(after, frequency_units) else return false
+  low.unit.suffix == "" and high.unit.places != low.unit.places and not low.is_zero()
+}
+
 fn with_unit(text: Str, units: [Unit]) -> Int? {
+  number = try numeral(text, units)
+  if number.decimals.size > number.unit.places { return none }
+  whole("{number.digits}{number.decimals.pad_end(number.unit.places, '0')}")
+}
+
+// A number of any size, as it's written. Its decimals have no trailing zeros.
+data Numeral { digits: Str, decimals: Str, unit: Unit }
+
+fn numeral(text: Str, units: [Unit]) -> Numeral? {
   unit = try units.first_where(unit => text.ends_with(unit.suffix))
   (digits, after_point) = text.trim_suffix(unit.suffix).cut('.')
-  if digits.is_empty() or after_point == "" { return none }
+  decimals = after_point else "0"
+  if not is_digits(digits) or not is_digits(decimals) { return none }
+  Numeral { digits, decimals: decimals.trim_end_chars("0"), unit }
+}
 
-  var decimals = after_point else ""
-  while decimals.ends_with("0") { decimals = decimals.trim_suffix("0") }
-  if decimals.size > unit.places { return none }
-  whole("{digits}{decimals.pad_end(unit.places, '0')}")
+fn Numeral.is_zero(self) -> Bool { @digits.trim_chars("0").is_empty() and @decimals.is_empty() }
+
+fn is_digits(text: Str) -> Bool {
+  not text.is_empty() and text.bytes.all(byte => byte.is_digit())
 }
 
 test millihertz {
@@ -63,7 +84,7 @@ test parts_per_trillion {
 }
 
 test "a range has one end or two, in order" {
-  expect range("1.5..2kHz", millihertz) == (1500, 2_000_000)
+  expect range("1.5Hz..2kHz", millihertz) == (1500, 2_000_000)
   expect range("7", whole) == (7, 7)
   expect range(each("8..7", "7..", "..7", "1..2..3"), whole) is none
 }

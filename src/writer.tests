@@ -61,7 +61,11 @@ fn Writer.one_of(edit self, choices: [Str]) -> Text { choices[@rng.below(choices
 
 fn Writer.limits(edit self, limits: Limits) -> Text {
   low = @hertz(limits.low)
-  if @spells_out(limits.low == limits.high) { "{low}..{@hertz(limits.high)}" } else { low }
+  if not @spells_out(limits.low == limits.high) { return low }
+
+  high = @hertz(limits.high)
+  needs_unit = limits.low > 0 and ["kHz", "MHz", "GHz"].any(unit => high.ends_with(unit))
+  if needs_unit and not low.ends_with("Hz") { "{low}Hz..{high}" } else { "{low}..{high}" }
 }
 
 const gigahertz = 1_000_000_000_000
