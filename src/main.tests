@@ -165,6 +165,67 @@ test "a range that can only mean one thing needs no unit on each end" with scena
   })
 }
 
+test "a CR by itself ends a comment, so the next port is planned and flagged" with scenarios {
+  input = """
+    crystal 16MHz
+    port dmx rate=250000 oversample=16 bits=1/16 tolerance=2%
+    # the fast one\rport modem rate=921600 oversample=16 bits=1/16 tolerance=2%
+
+    """
+  stdout = """
+    part     register  effect   output (Hz)  exactly
+    crystal                    16000000.000  16000000
+    dmx      M=1 N=4   x 1/4    4000000.000  4000000
+    modem    M=1 N=1   x 1/1   16000000.000  16000000
+
+    port   wanted         rate  exactly    error (ppm)  tolerance  verdict
+    dmx    250000   250000.000  250000        0.000000      20000  ok
+    modem  921600  1000000.000  1000000  +85069.444445      20000  OUT OF TOLERANCE
+
+    The worst error is 85069.444445 ppm, the smallest from 1 shared setting.
+    1 port is outside its tolerance.
+
+    """
+  with_tool(() => {
+    expect run_command("", input: input) == CommandResult { exit_code: 1, stdout }
+  })
+}
+
+test "a file's lines may all end in a CR" with scenarios {
+  lines = [
+    "# bench",
+    "crystal 14.7456MHz",
+    "",
+    "port console rate=115200 oversample=16 bits=1/16 tolerance=2% # 8N1",
+    "port gps rate=9600 oversample=16 bits=1/16 tolerance=2%",
+  ]
+  stdout = """
+    part     register  effect   output (Hz)  exactly
+    crystal                    14745600.000  14745600
+    console  M=1 N=8   x 1/8    1843200.000  1843200
+    gps      M=1 N=96  x 1/96    153600.000  153600
+
+    port     wanted        rate  exactly  error (ppm)  tolerance  verdict
+    console  115200  115200.000  115200      0.000000      20000  ok
+    gps        9600    9600.000  9600        0.000000      20000  ok
+
+    Every rate is exact, so the search stopped after 1 shared setting.
+    Every port is within its tolerance.
+
+    """
+  with_tool(() => {
+    scenarios.write_file("bench.txt", lines.join("\r"))
+    expect run_command("bench.txt") == CommandResult { stdout }
+  })
+}
+
+test "a mistake's line number counts CR LF once, and CR CR LF twice" with scenarios {
+  with_tool(() => {
+    expect run_command("", input: "# bench\r\ncrystal 16MHz\r\r\n# ports\rwire console\n")
+      == refusal(2, "line 5: expected crystal, multiply, divide or port, but found wire")
+  })
+}
+
 test "a name that would print like another row's is refused" with scenarios {
   with_tool(() => {
     name = each("crystal", "console\u{200e}", "console\u{200b}")
