@@ -194,3 +194,50 @@ test "a range with an end that isn't a frequency isn't blamed on a missing unit"
   expect mistake_after("0..200MHz", range)
     == "5: output={range}: expected LOW..HIGH, up to 50GHz, as in 1MHz..25MHz"
 }
+
+// Ends each line with one of `endings`, except perhaps the last. It may add a byte order mark.
+fn join_lines(edit rng: random.Rng, lines: [Str], endings: [Str]) -> Text {
+  var text = ""
+  if rng.below(4) == 0 { text.add("\u{feff}") }
+  for at, line in lines {
+    text.add(line)
+    if at == lines.size - 1 and rng.below(2) == 0 { break }
+
+    // An empty line's LF would make one ending with the CR before it.
+    ending = endings[rng.below(endings.size)]
+    text.add(if ending == "\n" and text.ends_with("\r") { "\r\n" } else { ending })
+  }
+
+  text
+}
+
+test "the tree and a mistake's line number are the same however the lines end" (seed: u64) {
+  var rng = random.new(seed)
+  endings = each<List<Str>>(["\n"], ["\r\n"], ["\r"], ["\n", "\r\n", "\r"])
+  fillers = ["", "", " ", "#", "# crystal 1"]
+  var lines = sample.lines()
+  for _ in 0..rng.below(12) {
+    lines.insert(rng.below(lines.size + 1), fillers[rng.below(fillers.size)])
+  }
+
+  expect parse(join_lines(edit rng, lines, endings)) == parse(sample)
+
+  at = rng.below(lines.size + 1)
+  lines.insert(at, "wire")
+  _ = parse(join_lines(edit rng, lines, endings)) catch mistake {
+    expect mistake.line_number == at + 1 and mistake.message.ends_with("found wire")
+    return
+  }
+
+  panic("the line was lost")
+}
+
+test "no other character ends a comment, or counts as a line" {
+  other = each("\u{0}", "\u{b}", "\u{c}", "\u{1c}", "\u{1e}", "\u{85}", "\u{2028}", "\u{2029}")
+  expect mistake_after("# the VCO", "# the{other}VCO\nwire")
+    == "5: expected crystal, multiply, divide or port, but found wire"
+}
+
+test "a CR isn't a space between a line's fields" {
+  expect mistake_after(" bits=1/32", "\rbits=1/32") == "7: teletype needs bits="
+}

@@ -52,10 +52,13 @@ fn Writer.spells_out(edit self, is_implied: Bool) -> Bool { not is_implied or @r
 
 fn Writer.add_line(edit self, start: [Text], take fields: List<Text>) {
   @rng.shuffle(edit fields)
-  @text.add(@one_of(["", "", "  ", "\n", "# crystal 1\n"]))
+  @text.add(@one_of(["", "", "  ", @line_ending(), "# crystal 1{@line_ending()}"]))
   @text.add((start + fields).join(@one_of([" ", "   ", "\t"])))
-  @text.add(@one_of(["\n", "\n", "\r\n", " \n", "# offset=7 # é\n"]))
+  @text.add(@one_of(["", "", "", " ", "# offset=7 # é"]))
+  @text.add(@line_ending())
 }
+
+fn Writer.line_ending(edit self) -> Text { @one_of(["\n", "\r\n", "\r"]) }
 
 fn Writer.one_of(edit self, choices: [Str]) -> Text { choices[@rng.below(choices.size)] }
 
