@@ -13,6 +13,7 @@
 6. The rates and errors that I read are the ones that the printed register values give.
 7. Any description within README.md's bounds gets a plan if it has one, and never overflows.
 8. A limit is never taken as looser than I meant because I wrote its unit only once.
+9. A description gets the same answer, with the same line numbers, whether its lines end in LF, CR LF or CR.
 
 ## Other rules
 - Of shared settings with the same worst error, the one with the fewest flagged ports wins, and then the one with the lowest register values, first stage first.
@@ -22,5 +23,4 @@
 - A frequency or a rate that's exactly halfway between two printed decimals is rounded to the even one.
 - Only a description's first mistake is reported. A number with too many decimal places is refused, and never rounded.
 - A range's unit covers only its own end, and README.md says which ranges are therefore refused. The message asks for the low end's unit even if the range is also backward, too fine or past a bound, but not if an end isn't a number with a known unit.
-- A line ends with LF or CR LF. A CR by itself counts as a space, so it doesn't end a comment.
 - Two names count as the same if they differ only in invisible or control characters, or in how an accent was typed. A name with nothing visible is refused.

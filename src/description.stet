@@ -13,8 +13,10 @@ import ./tree { Tree }
 pub data Mistake { line_number: Int?, message: Text }
 
 pub fn parse(text: Str) -> Tree {
+  // A CR by itself ends a line too, but `lines` only knows LF and CR LF.
+  lf_text = text.replace("\r\n", "\n").replace("\r", "\n")
   var draft = Draft {}
-  for index, line in text.lines() {
+  for index, line in lf_text.lines() {
     draft.add(line.cut('#').0.words().list()) catch problem {
       fail Mistake { line_number: index + 1, message: problem.message }
     }
