@@ -1,9 +1,5 @@
 # Notes
 
-## Open questions
-- **Is the "worst error" in parts per million, or relative to each port's tolerance?** It's taken in parts per million. So when tolerances differ, the chosen plan may flag a strict port that a plan with a larger worst error would have satisfied. Give the example's `console` a tolerance of 1ppm and it's flagged, although `prediv` at 1 and `post` dividing by 5 would bring every port within its tolerance. The alternative is to rank by error over tolerance, or by the fewest flags first.
-- **What kind of fractional divider does a port have?** It's taken to have a numerator register and a denominator register, which is the kind that continued fractions solve. A divider with a whole part and a fixed number of fraction bits can't be described.
-
 ## Rules that must always hold
 1. Every value that I'm told to write fits its register.
 2. No frequency along the chain, or out of a port's divider, leaves the limits that I gave.
@@ -16,6 +12,8 @@
 9. A description gets the same answer, with the same line numbers, whether its lines end in LF, CR LF or CR.
 
 ## Other rules
+- The worst error is in parts per million, whatever the ports' tolerances are.
+- A port's divider has a numerator register and a denominator register. One with a whole part and a fixed number of fraction bits can't be described.
 - Of shared settings with the same worst error, the one with the fewest flagged ports wins, and then the one with the lowest register values, first stage first.
 - Of two dividers with the same error, a port gets the slower. M and N are in lowest terms.
 - A port's limits come before its rate. If the wanted rate is out of reach, the port gets the nearest allowed divider, and is flagged if that misses its tolerance.

@@ -42,6 +42,8 @@ and prints:
 
 The `exactly` columns are in lowest terms. The decimals beside them are rounded to the nearest, and errors are rounded away from zero, so a flagged port never looks as if it's within its tolerance.
 
+The worst error is measured in parts per million, whatever the tolerances are. So where they differ, **the plan may flag a strict port that another setting would have passed.** Exit code 1 doesn't mean that no setting satisfies every port. To try another, narrow a stage's `factors`.
+
 | Exit code | Meaning |
 |-|-|
 | 0 | Every port is within its tolerance |

@@ -97,6 +97,37 @@ test "a flagged port still gets its plan, and the exit code is 1" with scenarios
   })
 }
 
+test "the smallest error in ppm wins, even if another setting would flag no port" with scenarios {
+  input = """
+    crystal 12MHz
+    multiply pll bits=4 factors=2..12 output=16MHz..100MHz
+    port console rate=115200 oversample=16 bits=1/16 tolerance=2%
+    port link rate=100000 oversample=16 bits=1/16 tolerance=0.1%
+    port radio rate=420000 oversample=16 bits=1/16 tolerance=2.5%
+    """
+  stdout = """
+    part     register  effect   output (Hz)  exactly
+    crystal                    12000000.000  12000000
+    pll      5         x 5     60000000.000  60000000
+    console  M=1 N=33  x 1/33   1818181.818  20000000/11
+    link     M=1 N=38  x 1/38   1578947.368  30000000/19
+    radio    M=1 N=9   x 1/9    6666666.667  20000000/3
+
+    port     wanted        rate  exactly       error (ppm)  tolerance  verdict
+    console  115200  113636.364  1250000/11  -13573.232324      20000  ok
+    link     100000   98684.211  1875000/19  -13157.894737       1000  OUT OF TOLERANCE
+    radio    420000  416666.667  1250000/3    -7936.507937      25000  ok
+
+    The worst error is 13573.232324 ppm, the smallest from 7 shared settings.
+    1 port is outside its tolerance.
+
+    """
+  with_tool(() => {
+    expect run_command("", input: input) == CommandResult { exit_code: 1, stdout }
+    expect run_command("", input: input.replace("factors=2..12", "factors=8")).exit_code == 0
+  })
+}
+
 test "an exact plan ends the search" with scenarios {
   with_tool(() => {
     outcome = run_command("", input: small.replace("9600", "12500").replace("110kHz", "3MHz"))
