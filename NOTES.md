@@ -4,21 +4,28 @@
 1. Every value that I'm told to write fits its register.
 2. No frequency along the chain, or out of a port's divider, leaves the limits that I gave.
 3. No other divider would bring a port closer to its wanted rate from the same clock.
-4. No shared setting that was examined has a smaller worst error than the plan that I'm given.
+4. Without `--fit` or `--keep`, no shared setting that was examined has a smaller worst error than the plan that I'm given.
 5. A port outside its tolerance is always flagged, by however little it misses, and one inside it never is.
 6. The rates and errors that I read are the ones that the printed register values give.
 7. Any description within README.md's bounds gets a plan if it has one, and never overflows.
 8. A limit is never taken as looser than I meant because I wrote its unit only once.
 9. A description gets the same answer, with the same line numbers, whether its lines end in LF, CR LF or CR.
+10. With `--fit` or `--keep`, no setting that I could have used beats my plan: by fewer flagged ports, then a smaller largest share of a tolerance, then a smaller worst error, then lower register values. So exit code 1 means that no setting passes every port.
+11. A port that I named with `--keep` is never flagged in a plan.
+12. `used` reads above 100.00%, or `inf`, exactly when the port is flagged.
 
 ## Other rules
 - The worst error is in parts per million, whatever the ports' tolerances are.
 - A port's divider has a numerator register and a denominator register. One with a whole part and a fixed number of fraction bits can't be described.
-- Of shared settings with the same worst error, the one with the fewest flagged ports wins, and then the one with the lowest register values, first stage first.
+- Without `--fit` or `--keep`, of shared settings with the same worst error, the one with the fewest flagged ports wins, and then the one with the lowest register values, first stage first.
 - Of two dividers with the same error, a port gets the slower. M and N are in lowest terms.
 - A port's limits come before its rate. If the wanted rate is out of reach, the port gets the nearest allowed divider, and is flagged if that misses its tolerance.
-- A shared setting that leaves some port with no allowed divider counts as examined, and is never chosen.
+- A shared setting that leaves some port with no allowed divider counts as examined, and is never chosen. It adds to no other count, and to no port's smallest error.
 - A frequency or a rate that's exactly halfway between two printed decimals is rounded to the even one.
 - Only a description's first mistake is reported. A number with too many decimal places is refused, and never rounded.
 - A range's unit covers only its own end, and README.md says which ranges are therefore refused. The message asks for the low end's unit even if the range is also backward, too fine or past a bound, but not if an end isn't a number with a known unit.
 - Two names count as the same if they differ only in invisible or control characters, or in how an accent was typed. A name with nothing visible is refused.
+- `--keep` matches a port's name by that same rule. The argument after it is always a name, even if it begins with a dash. Only the first name that isn't a port's is reported.
+- If the kept ports can't pass together, the message names each once, as the description spells and orders them. If no setting is usable at all, the message is the one without `--keep`.
+- A closing line prints a port's name as the tables do, with U+FFFD for a control character.
+- The number of flagged ports has no commas, even with `--fit`, where the counts of settings have them.
