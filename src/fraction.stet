@@ -25,6 +25,17 @@ pub fn Fraction.is_less(self, other: Fraction) -> Bool {
   left.high < right.high or (left.high == right.high and left.low < right.low)
 }
 
+// Whether this fraction times `weight` is less than the other times `other_weight`.
+pub fn Fraction.is_less_weighted(self, weight: Size, other: Fraction, other_weight: Size) -> Bool {
+  claim never panics
+  claim result
+    == (@numerator * other.denominator * weight < other.numerator * @denominator * other_weight)
+
+  left = multiply(@numerator, other.denominator).times(weight)
+  right = multiply(other.numerator, @denominator).times(other_weight)
+  (left.top, left.high, left.low) < (right.top, right.high, right.low)
+}
+
 pub spec fn is_at_most(a: Fraction, b: Fraction) -> Bool {
   a.numerator * b.denominator <= b.numerator * a.denominator
 }
@@ -50,4 +61,19 @@ inline fn multiply(a: Magnitude, b: Magnitude) -> Product {
     high: a_high * b_high + (middle >> limb_bits),
     low: (middle & (limb_base - 1)) * limb_base + (bottom & (limb_base - 1)),
   }
+}
+
+const product_base = limb_base * limb_base
+
+// A product of three numbers, which can pass 252 bits.
+data LongProduct { top: Magnitude, high: Magnitude, low: Magnitude }
+
+inline fn Product.times(self, weight: Size) -> LongProduct {
+  claim (result.top * product_base + result.high) * product_base + result.low
+    == (@high * product_base + @low) * weight
+
+  (lower, upper) = (multiply(@low, weight), multiply(@high, weight))
+  middle = lower.high + upper.low
+  (carry, high) = if middle < product_base { (0, middle) } else { (1, middle - product_base) }
+  LongProduct { top: upper.high + carry, high, low: lower.low }
 }

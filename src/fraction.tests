@@ -41,3 +41,19 @@ test "the order is the same on either side of the one-limb shortcut" {
     denominator: d,
   }) == (plain_product(a, d).compare(plain_product(c, b)) < 0)
 }
+
+fn expect_the_plain_long_product(a: Magnitude, b: Magnitude, weight: Size) {
+  long = multiply(a, b).times(weight)
+  rest = Product { high: long.high, low: long.low }
+  expect Integer.from_i128(long.top).shl(252).add(rest.to_integer())
+    == plain_product(a, b).mul_int(weight)
+}
+
+test "a product of three matches the big integers' one" (a: Magnitude, b: Magnitude, weight: Size) {
+  expect_the_plain_long_product(a, b, weight)
+}
+
+test "a product of three carries across every limb" {
+  edges: List<Magnitude> = [0, 1, limb_base - 1, limb_base, largest / 3 + 1, largest - 1, largest]
+  expect_the_plain_long_product(each(edges), each(edges), each(0, 1, 3, (1 << 56) - 1))
+}

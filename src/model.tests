@@ -139,3 +139,15 @@ pub fn best_outcome(tree: Tree) -> Outcome? {
   tied = outcomes.filter(other => other.worst.compare(least) == 0)
   tied.min_by(other => other.flags.count(is_flagged => is_flagged))
 }
+
+// The size of an error divided by its tolerance. It's none if that's infinite.
+pub fn share(error: Exact, tolerance: Int) -> Exact? {
+  if error.top.is_zero() { return exact(0) }
+  if tolerance == 0 { none } else { error.times(1_000_000 * 1_000_000, tolerance) }
+}
+
+pub fn compare_shares(a: Exact?, b: Exact?) -> Int {
+  first = a else return if b is none { 0 } else { 1 }
+  second = b else return -1
+  first.compare(second)
+}
