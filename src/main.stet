@@ -58,7 +58,7 @@ fn run() -> u8 {
   }
 
   tree = read_tree(options.file)
-  solution = planner.solve(tree) catch e {
+  solution = planner.solve(tree, :smallest_error) catch e {
     reason = match e {
       planner.Blocked(blocked) =>
         "no setting keeps {tree.stages[blocked.stage].name} within its limits"

@@ -2,6 +2,7 @@
 // integers, and calls none of the program's functions.
 import big { Integer }
 import ./frequency { Limits }
+import ./score { Goal }
 import ./serial { SerialPort }
 import ./tree { Tree }
 
@@ -128,9 +129,41 @@ pub fn outcome(tree: Tree, setting: Setting) -> Outcome? {
   Outcome { setting, dividers, worst, flags }
 }
 
-// A tie goes to the fewest flags, and then to the lowest register values.
-pub fn best_outcome(tree: Tree) -> Outcome? {
-  outcomes = settings(tree, tree.stages.size).filter_map(setting => outcome(tree, setting))
+pub fn usable_outcomes(tree: Tree) -> List<Outcome> {
+  settings(tree, tree.stages.size).filter_map(setting => outcome(tree, setting))
+}
+
+pub fn best_outcome(tree: Tree, goal: Goal = :smallest_error) -> Outcome? {
+  match goal {
+    :smallest_error => closest(usable_outcomes(tree))
+    :fit => closest(best_fits(tree, usable_outcomes(tree)))
+  }
+}
+
+// Keeps those with the fewest flags, and then those of them with the smallest largest share.
+fn best_fits(tree: Tree, outcomes: [Outcome]) -> List<Outcome> {
+  fewest = outcomes.map(other => other.flags.count(is_flagged => is_flagged)).min()
+  tied = outcomes.filter(other => other.flags.count(is_flagged => is_flagged) == fewest)
+  var least: Exact? = none
+  for other in tied {
+    if compare_shares(largest_share(tree, other), least) < 0 { least = largest_share(tree, other) }
+  }
+
+  tied.filter(other => compare_shares(largest_share(tree, other), least) == 0)
+}
+
+fn largest_share(tree: Tree, found: Outcome) -> Exact? {
+  var largest = exact(0)
+  for at, divider in found.dividers {
+    used = try share(divider.error, tree.ports[at].tolerance)
+    if used.compare(largest) > 0 { largest = used }
+  }
+
+  largest
+}
+
+// A tie in the worst error goes to the fewest flags, and then to the lowest register values.
+fn closest(outcomes: [Outcome]) -> Outcome? {
   var least = (try outcomes.first()).worst
   for other in outcomes {
     if other.worst.compare(least) < 0 { least = other.worst }

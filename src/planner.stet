@@ -7,7 +7,7 @@ import ./fraction { Fraction }
 import ./frequency { Frequency }
 import ./narrowing { is_blocked }
 import ./plan { Plan }
-import ./score { Score }
+import ./score { Goal, Score }
 import ./search
 import ./serial { SerialPort }
 import ./setting
@@ -20,16 +20,17 @@ pub data Solution { plan: Plan, examined: Size }
 // No setting gets this stage within its limits while the stages before it are within theirs.
 pub data Blocked { stage: Size }
 
-pub fn solve(tree: Tree) -> Solution {
+pub fn solve(tree: Tree, goal: Goal) -> Solution {
   claim never panics except [search.too_many_settings]
   claim terminates
   claim if succeeds {
-    plan.is_right(tree, result.plan) and is_unbeaten(tree, result.plan)
+    plan.is_right(tree, result.plan)
+      and if goal is :smallest_error { is_unbeaten(tree, result.plan) }
   }
 
   claim if succeeds {
     any at in 0..setting.all(tree).size {
-      search.is_first_best(tree, at) and is_from(tree, at, result)
+      search.is_first_best(tree, goal, at) and is_from(tree, at, result)
     }
   }
 
@@ -44,28 +45,30 @@ pub fn solve(tree: Tree) -> Solution {
       and not is_blocked(tree, blocked.stage)
   }
 
-  proof no_score_means_no_plan(tree)
-  choice = choose(tree)
+  proof no_score_means_no_plan(tree, goal)
+  choice = choose(tree, goal)
   proof setting.all_are_listed(tree, choice.factors)
   found = Plan.of(tree, choice.factors) else panic("the search only chooses an allowed setting")
-  proof if setting.output(tree, choice.factors) is some(clock)
+  proof if goal is :smallest_error
+      and setting.output(tree, choice.factors) is some(clock)
       and Score.of(tree.ports, clock) is some(best) {
     score_bounds_plan(tree, found, clock, best)
     best_is_unbeaten(tree, found, best)
   }
 
   solution = Solution { plan: found, examined: choice.examined }
-  prove search.is_first_best(tree, choice.position) and is_from(tree, choice.position, solution)
+  prove search.is_first_best(tree, goal, choice.position)
+    and is_from(tree, choice.position, solution)
   solution
 }
 
 // Searches the narrowed tree, which has the same settings and fewer dead ends.
-inline fn choose(tree: Tree) -> search.Choice {
+inline fn choose(tree: Tree, goal: Goal) -> search.Choice {
   proof narrowing.blocked_means_no_settings(tree)
   narrowed = narrowing.narrow(tree, tree.stages.size)
     else fail Blocked { stage: narrowing.blocked_stage(tree) }
-  proof same_scores(tree, narrowed)
-  search.choose(narrowed) catch walk.NoSetting(_) {
+  proof same_scores(tree, goal, narrowed)
+  search.choose(narrowed, goal) catch walk.NoSetting(_) {
     fail Blocked { stage: narrowing.blocked_stage(tree) }
   }
 }

@@ -2,15 +2,25 @@
 import ./fraction { Fraction }
 import ./frequency { Frequency }
 import ./serial { SerialPort }
+import ./share { Share }
 
-// How the ports do when each has its best divider.
-pub data Score { worst_error: Fraction, flagged: Size }
+// What the plan is chosen for.
+pub type Goal = smallest_error | fit
 
-// Any score beats no record. The count of flagged ports only settles a tie.
-pub fn Score.beats(self, record: Score?) -> Bool {
-  claim result == outranks(self, record)
+// How the ports do when each has its best divider. Only the goal `fit` works out their shares.
+pub data Score { worst_error: Fraction, flagged: Size, largest_share: Share = share.zero }
+
+// Any score beats no record.
+pub fn Score.beats(self, record: Score?, goal: Goal) -> Bool {
+  claim result == outranks(self, record, goal)
 
   other = record else return true
+  if goal is :fit {
+    if @flagged != other.flagged { return @flagged < other.flagged }
+    if other.largest_share.is_less(@largest_share) { return false }
+    if @largest_share.is_less(other.largest_share) { return true }
+  }
+
   if other.worst_error.is_less(@worst_error) { return false }
   @worst_error.is_less(other.worst_error) or @flagged < other.flagged
 }
@@ -54,18 +64,26 @@ spec fn is_flagged_at(serial: SerialPort, clock: Frequency) -> Bool {
   serial.tune(clock) is some(tuning) and serial.is_flagged(tuning.error)
 }
 
-// Whether the first has a smaller worst error than the second, or the same with fewer flagged
-// ports.
-pub spec fn outranks(first: Score?, second: Score?) -> Bool {
+// Whether the first comes before the second in the goal's order.
+pub spec fn outranks(first: Score?, second: Score?, goal: Goal) -> Bool {
   score = first else return false
   other = second else return true
-  fraction.is_at_most(score.worst_error, other.worst_error)
-    and (not fraction.is_at_most(other.worst_error, score.worst_error)
-      or score.flagged < other.flagged)
+  has_fewer_flags = score.flagged < other.flagged
+  has_smaller_error = not fraction.is_at_most(other.worst_error, score.worst_error)
+  match goal {
+    :smallest_error => has_smaller_error
+      or (fraction.is_at_most(score.worst_error, other.worst_error) and has_fewer_flags)
+    :fit => has_fewer_flags
+      or (score.flagged == other.flagged
+        and share.is_at_most(score.largest_share, other.largest_share)
+        and (not share.is_at_most(other.largest_share, score.largest_share) or has_smaller_error))
+  }
 }
 
-pub proof fn ranks_are_ordered(a: Score?, b: Score?, c: Score?) {
-  claim if outranks(a, b) and not outranks(c, b) { outranks(a, c) and not outranks(c, a) }
+pub proof fn ranks_are_ordered(a: Score?, b: Score?, c: Score?, goal: Goal) {
+  claim if outranks(a, b, goal) and not outranks(c, b, goal) {
+    outranks(a, c, goal) and not outranks(c, a, goal)
+  }
 }
 
 // Whether the first has a worst error at most the second's. Having no score is worst of all.
@@ -77,7 +95,7 @@ pub spec fn is_no_worse(first: Score?, second: Score?) -> Bool {
 // A clock's position in a list, and its score.
 pub data Winner { at: Size, score: Score }
 
-// Returns the first clock with the best score, or none if no clock beats `record`.
+// Returns the first clock that's best for `smallest_error`, or none if no clock beats `record`.
 pub fn best_clock(ports: [SerialPort], clocks: [Frequency], record: Score?) -> Winner? {
   require ports.size > 0
   claim never panics
@@ -88,12 +106,17 @@ pub fn best_clock(ports: [SerialPort], clocks: [Frequency], record: Score?) -> W
 
   // Skipping clocks never loses a better one.
   claim every clock in clocks {
-    not outranks(Score.of(ports, clock), if result is some(found) { found.score } else { record })
+    not outranks(
+      Score.of(ports, clock),
+      if result is some(found) { found.score } else { record },
+      :smallest_error,
+    )
   }
 
   claim if result is some(found) {
-    outranks(found.score, record)
-      and every i in 0..found.at { outranks(found.score, Score.of(ports, clocks[i])) }
+    outranks(found.score, record, :smallest_error) and every i in 0..found.at {
+      outranks(found.score, Score.of(ports, clocks[i]), :smallest_error)
+    }
   }
 
   var winner: Winner? = none, best = record
@@ -104,10 +127,14 @@ pub fn best_clock(ports: [SerialPort], clocks: [Frequency], record: Score?) -> W
   for at, clock in clocks {
     invariant best == if winner is some(found) { found.score } else { record }
 
-    invariant every i in 0..at { not outranks(Score.of(ports, clocks[i]), best) }
+    invariant every i in 0..at {
+      not outranks(Score.of(ports, clocks[i]), best, :smallest_error)
+    }
+
     invariant if winner is some(found) {
-      outranks(found.score, record)
-        and every i in 0..found.at { outranks(found.score, Score.of(ports, clocks[i])) }
+      outranks(found.score, record, :smallest_error) and every i in 0..found.at {
+        outranks(found.score, Score.of(ports, clocks[i]), :smallest_error)
+      }
     }
 
     if best is some(known) {
@@ -119,12 +146,12 @@ pub fn best_clock(ports: [SerialPort], clocks: [Frequency], record: Score?) -> W
     }
 
     score = Score.of(ports, clock) else continue
-    if not score.beats(best) { continue }
+    if not score.beats(best, :smallest_error) { continue }
     prove every i in 0..at {
-      outranks(score, Score.of(ports, clocks[i]))
-        and not outranks(Score.of(ports, clocks[i]), score)
+      outranks(score, Score.of(ports, clocks[i]), :smallest_error)
+        and not outranks(Score.of(ports, clocks[i]), score, :smallest_error)
     } by {
-      ranks_are_ordered(score, best, Score.of(ports, clocks[i]))
+      ranks_are_ordered(score, best, Score.of(ports, clocks[i]), :smallest_error)
     }
 
     best = score

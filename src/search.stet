@@ -1,9 +1,11 @@
-// Searches the shared settings for the one with the smallest worst error.
+// Searches the shared settings for the one that best meets a goal.
 part proofs/search
 
 import parallel
+import ./fit
 import ./frequency { Frequency }
-import ./score { Score, outranks }
+import ./score { Goal, Score, outranks }
+import ./serial { SerialPort }
 import ./setting
 import ./stage { Factor }
 import ./tree { Tree }
@@ -23,21 +25,21 @@ pub data NoDivider {}
 //
 // The batches of a round run on all cores, and each has the record from earlier rounds to beat.
 // Their winners are then compared in order, so the choice is the same on any machine.
-pub fn choose(tree: Tree, batch_size: BatchSize = 4096) -> Choice {
+pub fn choose(tree: Tree, goal: Goal, batch_size: BatchSize = 4096) -> Choice {
   spec settings = setting.all(tree)
   claim never panics except [too_many_settings]
   claim terminates
   claim if succeeds {
-    is_first_best(tree, result.position) and result.factors == settings[result.position]
+    is_first_best(tree, goal, result.position) and result.factors == settings[result.position]
   }
 
   // It only stops early for a setting with no error.
-  claim if succeeds and score_of(tree, result.factors) is some(best) {
+  claim if succeeds and score_of(tree, goal, result.factors) is some(best) {
     result.examined
       == if best.worst_error.numerator == 0 { result.position + 1 } else { settings.size }
   }
 
-  claim fails == every i in 0..settings.size { score_at(tree, i) is none }
+  claim fails == every i in 0..settings.size { score_at(tree, goal, i) is none }
   claim (fails walk.NoSetting(_)) == (settings.size == 0)
 
   var walk = Walk.start(tree), has_more = true, examined: Size = 0
@@ -46,7 +48,7 @@ pub fn choose(tree: Tree, batch_size: BatchSize = 4096) -> Choice {
     invariant is_at(tree, walk, has_more, examined) and examined <= settings.size
 
     // The record is the first best of the settings so far.
-    invariant leads(tree, examined, record, position)
+    invariant leads(tree, goal, examined, record, position)
     invariant if record is some(best) {
       best.worst_error.numerator > 0 and position < settings.size and factors == settings[position]
     }
@@ -64,22 +66,23 @@ pub fn choose(tree: Tree, batch_size: BatchSize = 4096) -> Choice {
       has_more = walk.advance(tree, batch_size)
     }
 
-    batches = examine_all(tree, starts, batch_size, record)
+    batches = examine_all(tree, goal, starts, batch_size, record)
     for at, batch in batches {
       invariant examined == min(first + at * batch_size, settings.size)
 
       // The record is the best so far, so it's at least as good as the one that this batch had.
-      invariant leads(tree, examined, record, position) and not outranks(earlier, record)
+      invariant leads(tree, goal, examined, record, position)
+        and not outranks(earlier, record, goal)
 
-      proof merge(tree, examined, earlier, record, position, batch)
+      proof merge(tree, goal, examined, earlier, record, position, batch)
       end = Size.of(examined + batch.size) else too_many_settings(tree)
-      if batch.winner is some(winner) and winner.score.beats(record) {
+      if batch.winner is some(winner) and winner.score.beats(record, goal) {
         record = winner.score
         position = examined + winner.at
         factors = factors_after(tree, starts[at], winner.at)
         if winner.score.worst_error.numerator == 0 {
           // Nothing outranks a setting with no error, so it also leads those that weren't examined.
-          prove leads(tree, settings.size, record, position)
+          prove leads(tree, goal, settings.size, record, position)
 
           return Choice { factors, examined: position + 1, position }
         }
@@ -94,19 +97,30 @@ pub fn choose(tree: Tree, batch_size: BatchSize = 4096) -> Choice {
 }
 
 // It's none if the setting isn't allowed, or leaves some port with no allowed divider.
-pub spec fn score_of(tree: Tree, factors: [Factor]) -> Score? {
-  Score.of(tree.ports, try setting.output(tree, factors))
+pub spec fn score_of(tree: Tree, goal: Goal, factors: [Factor]) -> Score? {
+  score_for(goal, tree.ports, try setting.output(tree, factors))
 }
 
-pub spec fn score_at(tree: Tree, position: Int) -> Score? {
-  score_of(tree, try setting.all(tree).get(position))
+pub spec fn score_for(goal: Goal, ports: [SerialPort], clock: Frequency) -> Score? {
+  match goal {
+    :smallest_error => Score.of(ports, clock)
+    :fit => fit.score_at(ports, clock)
+  }
+}
+
+pub spec fn score_at(tree: Tree, goal: Goal, position: Int) -> Score? {
+  score_of(tree, goal, try setting.all(tree).get(position))
 }
 
 // No setting outranks the one at this position, and it outranks all with lower register values.
-pub spec fn is_first_best(tree: Tree, at: Int) -> Bool {
-  score_at(tree, at) is not none
-    and every i in 0..setting.all(tree).size { not outranks(score_at(tree, i), score_at(tree, at)) }
-    and every i in 0..at { outranks(score_at(tree, at), score_at(tree, i)) }
+pub spec fn is_first_best(tree: Tree, goal: Goal, at: Int) -> Bool {
+  score_at(tree, goal, at) is not none
+    and every i in 0..setting.all(tree).size {
+      not outranks(score_at(tree, goal, i), score_at(tree, goal, at), goal)
+    }
+    and every i in 0..at {
+      outranks(score_at(tree, goal, at), score_at(tree, goal, i), goal)
+    }
 }
 
 // At the speed in README.md, this would take over 80 years.
@@ -119,29 +133,40 @@ pub fn too_many_settings(tree: Tree) -> never {
 
 data Batch { size: Size, winner: score.Winner? }
 
-fn examine_all(tree: Tree, starts: [Walk], count: BatchSize, record: Score?) -> List<Batch> {
+fn examine_all(
+  tree: Tree,
+  goal: Goal,
+  starts: [Walk],
+  count: BatchSize,
+  record: Score?,
+) -> List<Batch> {
   proved require every start in starts { start.position(tree) is not none }
   claim never panics
   claim result.size == starts.size
   claim every at, batch in result {
-    starts[at].position(tree) is some(first) and is_batch(tree, first, count, record, batch)
+    starts[at].position(tree) is some(first) and is_batch(tree, goal, first, count, record, batch)
   }
 
-  parallel.map(starts, start => examine(tree, start, count, record))
+  parallel.map(starts, start => examine(tree, goal, start, count, record))
 }
 
-fn examine(tree: Tree, start: Walk, count: BatchSize, record: Score?) -> Batch {
+fn examine(tree: Tree, goal: Goal, start: Walk, count: BatchSize, record: Score?) -> Batch {
   proved require start.position(tree) is not none
   spec first = start.position(tree) else 0
   claim never panics
-  claim is_batch(tree, first, count, record, result)
+  claim is_batch(tree, goal, first, count, record, result)
 
   clocks = clocks_from(tree, start, count)
   prove every i in first..first + clocks.size {
-    score_at(tree, i) == Score.of(tree.ports, clocks[i - first])
+    score_at(tree, goal, i) == score_for(goal, tree.ports, clocks[i - first])
   }
 
-  Batch { size: clocks.size, winner: score.best_clock(tree.ports, clocks, record) }
+  winner = match goal {
+    :smallest_error => score.best_clock(tree.ports, clocks, record)
+    :fit => fit.best_clock(tree.ports, clocks, record)
+  }
+
+  Batch { size: clocks.size, winner }
 }
 
 // Returns the clocks of the next `count` settings, or of as many as there are.

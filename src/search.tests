@@ -4,19 +4,21 @@ import ./samples
 
 type SmallBatch = Int where 1 <= it <= 9
 
-fn expect_the_models_choice(sample: Tree, batch_size: BatchSize) {
+const goals: List<Goal> = [:smallest_error, :fit]
+
+fn expect_the_models_choice(sample: Tree, goal: Goal, batch_size: BatchSize) {
   settings = model.settings(sample, sample.stages.size)
-  best = model.best_outcome(sample) else {
+  best = model.best_outcome(sample, goal) else {
     if settings.is_empty() {
-      expect choose(sample, batch_size) fails walk.NoSetting {}
+      expect choose(sample, goal, batch_size) fails walk.NoSetting {}
     } else {
-      expect choose(sample, batch_size) fails NoDivider {}
+      expect choose(sample, goal, batch_size) fails NoDivider {}
     }
 
     return
   }
 
-  choice = choose(sample, batch_size)
+  choice = choose(sample, goal, batch_size)
   expect choice.factors == best.setting.factors
   if best.worst.top.is_zero() {
     expect settings[choice.examined - 1] == best.setting
@@ -26,7 +28,7 @@ fn expect_the_models_choice(sample: Tree, batch_size: BatchSize) {
 }
 
 test "it chooses the model's setting, whatever the batch size" (seed: u64, batch_size: SmallBatch) {
-  expect_the_models_choice(each(samples.small_and_wide(seed)), batch_size)
+  expect_the_models_choice(each(samples.small_and_wide(seed)), each(goals), batch_size)
 }
 
 test "a record carries over from one round to the next" {
@@ -37,8 +39,8 @@ test "a record carries over from one round to the next" {
     port a rate=401 tolerance=1% bits=2/3
     port b rate=173 tolerance=1% bits=2/3
     """)
-  expect choose(sample).examined > 3 * batches_per_round
-  expect_the_models_choice(sample, each(1, 3))
+  expect choose(sample, :smallest_error).examined > 3 * batches_per_round
+  expect_the_models_choice(sample, each(goals), each(1, 3))
 }
 
 test "it matches the model at the highest frequencies and the largest divisor" {
@@ -51,5 +53,5 @@ test "it matches the model at the highest frequencies and the largest divisor" {
     port fast rate=50GHz tolerance=1ppm bits=2/2
     port odd rate=3333333333.337 oversample=7 tolerance=1% bits=3/4
     """)
-  expect_the_models_choice(sample, 7)
+  expect_the_models_choice(sample, each(goals), 7)
 }

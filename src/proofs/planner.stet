@@ -1,17 +1,17 @@
 // What the search's scores mean for the ports' dividers.
 part of planner
 
-proof fn same_scores(tree: Tree, narrowed: Tree) {
+proof fn same_scores(tree: Tree, goal: Goal, narrowed: Tree) {
   require narrowed.stages.size == tree.stages.size, narrowed.ports == tree.ports
   require narrowing.agrees(tree, narrowed)
   claim setting.all(narrowed) == setting.all(tree)
   claim every at in 0..setting.all(tree).size {
-    search.score_at(narrowed, at) == search.score_at(tree, at)
+    search.score_at(narrowed, goal, at) == search.score_at(tree, goal, at)
   }
 
   narrowing.same_settings(tree, narrowed)
   prove every at in 0..setting.all(tree).size {
-    search.score_at(narrowed, at) == search.score_at(tree, at)
+    search.score_at(narrowed, goal, at) == search.score_at(tree, goal, at)
   } by {
     setting.all_are_listed(tree, setting.all(tree)[at])
   }
@@ -26,10 +26,10 @@ proof fn score_bounds_plan(tree: Tree, found: Plan, clock: Frequency, best: Scor
   }
 }
 
-proof fn has_position(tree: Tree, factors: List<Factor>, clock: Frequency) {
+proof fn has_position(tree: Tree, goal: Goal, factors: List<Factor>, clock: Frequency) {
   require factors.size == tree.stages.size, setting.output(tree, factors) == clock
   claim any at in 0..setting.all(tree).size {
-    search.score_at(tree, at) == Score.of(tree.ports, clock)
+    search.score_at(tree, goal, at) == search.score_for(goal, tree.ports, clock)
   }
 
   setting.all_are_listed(tree, factors)
@@ -37,7 +37,7 @@ proof fn has_position(tree: Tree, factors: List<Factor>, clock: Frequency) {
 
 // If a clock's score doesn't outrank `best`, some port is off by at least `best`'s worst error.
 proof fn some_port_is_off(tree: Tree, clock: Frequency, best: Score, error: Fraction) {
-  require not score.outranks(Score.of(tree.ports, clock), best)
+  require not score.outranks(Score.of(tree.ports, clock), best, :smallest_error)
   require fraction.is_at_most(error, best.worst_error)
   claim any other in tree.ports { is_off_by(other, clock, error) }
 
@@ -48,7 +48,7 @@ proof fn some_port_is_off(tree: Tree, clock: Frequency, best: Score, error: Frac
 
 proof fn best_is_unbeaten(tree: Tree, found: Plan, best: Score) {
   require every at in 0..setting.all(tree).size {
-    not score.outranks(search.score_at(tree, at), best)
+    not score.outranks(search.score_at(tree, :smallest_error, at), best, :smallest_error)
   }
 
   require every part in found.ports { fraction.is_at_most(part.error, best.worst_error) }
@@ -56,7 +56,7 @@ proof fn best_is_unbeaten(tree: Tree, found: Plan, best: Score) {
 
   prove every factors: List<Factor> { is_no_better(tree, factors, found) } by {
     if factors.size == tree.stages.size and setting.output(tree, factors) is some(clock) {
-      has_position(tree, factors, clock)
+      has_position(tree, :smallest_error, factors, clock)
       prove every part in found.ports {
         any other in tree.ports { is_off_by(other, clock, part.error) }
       } by {
@@ -66,15 +66,15 @@ proof fn best_is_unbeaten(tree: Tree, found: Plan, best: Score) {
   }
 }
 
-proof fn no_score_means_no_plan(tree: Tree) {
-  claim if every at in 0..setting.all(tree).size { search.score_at(tree, at) is none } {
+proof fn no_score_means_no_plan(tree: Tree, goal: Goal) {
+  claim if every at in 0..setting.all(tree).size { search.score_at(tree, goal, at) is none } {
     every factors: List<Factor> { has_no_plan(tree, factors) }
   }
 
-  if every at in 0..setting.all(tree).size { search.score_at(tree, at) is none } {
+  if every at in 0..setting.all(tree).size { search.score_at(tree, goal, at) is none } {
     prove every factors: List<Factor> { has_no_plan(tree, factors) } by {
       if factors.size == tree.stages.size and setting.output(tree, factors) is some(clock) {
-        has_position(tree, factors, clock)
+        has_position(tree, goal, factors, clock)
       }
     }
   }

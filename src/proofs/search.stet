@@ -7,42 +7,61 @@ spec fn is_at(tree: Tree, walk: Walk, has_more: Bool, position: Int) -> Bool {
 }
 
 // `best` is the best score of the first `count` settings, and the one at `at` is the first with it.
-spec fn leads(tree: Tree, count: Int, best: Score?, at: Int) -> Bool {
+spec fn leads(tree: Tree, goal: Goal, count: Int, best: Score?, at: Int) -> Bool {
   opaque
-  every i in 0..count { not outranks(score_at(tree, i), best) }
+  every i in 0..count { not outranks(score_at(tree, goal, i), best, goal) }
     and if best is not none {
       0 <= at < count
-        and score_at(tree, at) == best
-        and every i in 0..at { outranks(best, score_at(tree, i)) }
+        and score_at(tree, goal, at) == best
+        and every i in 0..at { outranks(best, score_at(tree, goal, i), goal) }
     }
 }
 
-spec fn is_batch(tree: Tree, first: Int, count: Int, record: Score?, batch: Batch) -> Bool {
+spec fn is_batch(
+  tree: Tree,
+  goal: Goal,
+  first: Int,
+  count: Int,
+  record: Score?,
+  batch: Batch,
+) -> Bool {
   batch.size == min(count, setting.all(tree).size - first)
     and if batch.winner is some(winner) { winner.at < batch.size }
-    and is_verdict(tree, first, record, batch)
+    and is_verdict(tree, goal, first, record, batch)
 }
 
 // The batch is right about the settings from `first` on, given the record that it had to beat.
-spec fn is_verdict(tree: Tree, first: Int, record: Score?, batch: Batch) -> Bool {
+spec fn is_verdict(tree: Tree, goal: Goal, first: Int, record: Score?, batch: Batch) -> Bool {
   opaque
   best = if batch.winner is some(winner) { winner.score } else { record }
-  every i in first..first + batch.size { not outranks(score_at(tree, i), best) }
+  every i in first..first + batch.size { not outranks(score_at(tree, goal, i), best, goal) }
     and if batch.winner is some(winner) {
-      score_at(tree, first + winner.at) == winner.score
-        and every i in first..first + winner.at { outranks(winner.score, score_at(tree, i)) }
+      score_at(tree, goal, first + winner.at) == winner.score
+        and every i in first..first + winner.at {
+          outranks(winner.score, score_at(tree, goal, i), goal)
+        }
     }
 }
 
 // The record may have improved from `earlier` since the batch began.
-proof fn merge(tree: Tree, first: Int, earlier: Score?, record: Score?, at: Int, batch: Batch) {
-  require first >= 0, leads(tree, first, record, at), is_verdict(tree, first, earlier, batch)
-  require not outranks(earlier, record)
+proof fn merge(
+  tree: Tree,
+  goal: Goal,
+  first: Int,
+  earlier: Score?,
+  record: Score?,
+  at: Int,
+  batch: Batch,
+) {
+  require first >= 0,
+    leads(tree, goal, first, record, at),
+    is_verdict(tree, goal, first, earlier, batch)
+  require not outranks(earlier, record, goal)
   require if batch.winner is some(winner) { winner.at < batch.size }
-  claim if batch.winner is some(winner) and outranks(winner.score, record) {
-    leads(tree, first + batch.size, winner.score, first + winner.at)
-      and not outranks(earlier, winner.score)
+  claim if batch.winner is some(winner) and outranks(winner.score, record, goal) {
+    leads(tree, goal, first + batch.size, winner.score, first + winner.at)
+      and not outranks(earlier, winner.score, goal)
   } else {
-    leads(tree, first + batch.size, record, at)
+    leads(tree, goal, first + batch.size, record, at)
   }
 }

@@ -1,0 +1,58 @@
+// Ranks shared clocks by how well the ports fit their tolerances.
+import ./fraction { Fraction }
+import ./frequency { Frequency }
+import ./score { Score, Winner }
+import ./serial { SerialPort }
+import ./share { Share }
+
+// Returns the first clock with the best score, or none if no clock beats `record`.
+pub fn best_clock(ports: [SerialPort], clocks: [Frequency], record: Score?) -> Winner? {
+  var winner: Winner? = none, best = record, errors = List<Fraction>()
+  for at, clock in clocks {
+    if not tune_all(ports, clock, edit errors) { continue }
+    found = score_of(ports, errors)
+    if found.beats(best, :fit) {
+      best = found
+      winner = Winner { at, score: found }
+    }
+  }
+
+  winner
+}
+
+// Finds the error of each port's best divider. Returns false if some port has no allowed divider.
+fn tune_all(ports: [SerialPort], clock: Frequency, edit errors: List<Fraction>) -> Bool {
+  errors.clear()
+  for serial in ports {
+    tuning = serial.tune(clock) else return false
+    errors.push(tuning.error)
+  }
+
+  true
+}
+
+fn score_of(ports: [SerialPort], errors: [Fraction]) -> Score {
+  require errors.size == ports.size
+
+  var worst_error = Fraction { numerator: 0, denominator: 1 }, flagged = 0
+  var largest_share = share.zero
+  for at, error in errors {
+    used = Share { error, tolerance: ports[at].tolerance }
+    if largest_share.is_less(used) { largest_share = used }
+    if worst_error.is_less(error) { worst_error = error }
+    if ports[at].is_flagged(error) { flagged += 1 }
+  }
+
+  Score { worst_error, flagged, largest_share }
+}
+
+// It's none if some port has no allowed divider.
+pub spec fn score_at(ports: [SerialPort], clock: Frequency) -> Score? {
+  score_of(ports, try errors_at(ports, clock))
+}
+
+// The error of each port's best divider, if they all have one.
+pub spec fn errors_at(ports: [SerialPort], clock: Frequency) -> [Fraction]? {
+  last = ports.last() else return []
+  (try errors_at(ports[..ports.size - 1], clock)) + [(try last.tune(clock)).error]
+}

@@ -1,0 +1,38 @@
+import ./continued_fraction { Capacity }
+
+// Its divider is 1/1 to 1/`slowest`.
+fn port_at(rate: Int, percent: Int, slowest: u32 = 1) -> SerialPort {
+  SerialPort {
+    name: "a",
+    rate,
+    oversample: 1,
+    tolerance: percent * (serial.parts_per_whole / 100),
+    capacity: Capacity { numerator: 1, denominator: slowest },
+    limits: frequency.no_limits,
+  }
+}
+
+fn winner_among(ports: [SerialPort], rates: [Int]) -> Size? {
+  best_clock(ports, rates.map(rate => Frequency { numerator: rate, divisor: 1 }), none)?.at
+}
+
+test "fewer flags win, however far off the flagged port is" {
+  expect winner_among([port_at(100, 1), port_at(200, 1)], [140, 200]) == 1
+}
+
+test "then the smaller largest share wins, even over a smaller worst error" {
+  expect winner_among([port_at(100, 10), port_at(120, 50)], [109, 103]) == 1
+}
+
+test "a flagged port's share counts too" {
+  expect winner_among([port_at(100, 1), port_at(300, 100)], [150, 120]) == 1
+}
+
+test "infinite shares tie, and then the worst error decides" {
+  expect winner_among([port_at(100, 0), port_at(150, 50)], [101, 120]) == 1
+}
+
+test "an exact rate with no tolerance has no share, and a full tie goes to the earlier clock" {
+  strict = port_at(10, 0, slowest: 15)
+  expect winner_among([strict, port_at(100, 50)], [80, 110, 90]) == 1
+}
