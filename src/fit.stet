@@ -4,12 +4,18 @@ import ./frequency { Frequency }
 import ./score { Score, Winner }
 import ./serial { SerialPort }
 import ./share { Share }
+import ./tally { Tally }
 
-// Returns the first clock with the best score, or none if no clock beats `record`.
-pub fn best_clock(ports: [SerialPort], clocks: [Frequency], record: Score?) -> Winner? {
-  var winner: Winner? = none, best = record, errors = List<Fraction>()
+// The winner is the first clock with the best score, or none if no clock beats the record.
+pub data Survey { winner: Winner?, tally: Tally? }
+
+// The tally needs every port's error at every clock, so unlike `score.best_clock`, this can't give
+// up on a clock that has lost.
+pub fn survey(ports: [SerialPort], clocks: [Frequency], record: Score?) -> Survey {
+  var winner: Winner? = none, best = record, total: Tally? = none, errors = List<Fraction>()
   for at, clock in clocks {
     if not tune_all(ports, clock, edit errors) { continue }
+    total = tally.join(total, Tally.of(ports, errors))
     found = score_of(ports, errors)
     if found.beats(best, :fit) {
       best = found
@@ -17,7 +23,7 @@ pub fn best_clock(ports: [SerialPort], clocks: [Frequency], record: Score?) -> W
     }
   }
 
-  winner
+  Survey { winner, tally: total }
 }
 
 // Finds the error of each port's best divider. Returns false if some port has no allowed divider.

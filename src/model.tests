@@ -173,6 +173,15 @@ fn closest(outcomes: [Outcome]) -> Outcome? {
   tied.min_by(other => other.flags.count(is_flagged => is_flagged))
 }
 
+pub fn smallest_error(outcomes: [Outcome], port_at: Int) -> Exact {
+  var least = outcomes[0].dividers[port_at].error
+  for other in outcomes {
+    if other.dividers[port_at].error.compare(least) < 0 { least = other.dividers[port_at].error }
+  }
+
+  least
+}
+
 // The size of an error divided by its tolerance. It's none if that's infinite.
 pub fn share(error: Exact, tolerance: Int) -> Exact? {
   if error.top.is_zero() { return exact(0) }

@@ -8,6 +8,7 @@ import ./score { Goal, Score, outranks }
 import ./serial { SerialPort }
 import ./setting
 import ./stage { Factor }
+import ./tally { Tally }
 import ./tree { Tree }
 import ./walk { Walk }
 
@@ -15,8 +16,9 @@ const batches_per_round = 64
 
 pub type BatchSize = Int where 1 <= it <= 1 << 20
 
-// The winning setting has a factor for each stage, and is at `position` in `setting.all`.
-pub data Choice { factors: List<Factor>, examined: Size, position: Size }
+// The winning setting has a factor for each stage, and is at `position` in `setting.all`. There's a
+// tally if the goal is `fit`, unless the search stopped at a setting with no error.
+pub data Choice { factors: List<Factor>, examined: Size, position: Size, tally: Tally? }
 
 // The stages can all stay within their limits, but then some port always has no allowed divider.
 pub data NoDivider {}
@@ -43,7 +45,7 @@ pub fn choose(tree: Tree, goal: Goal, batch_size: BatchSize = 4096) -> Choice {
   claim (fails walk.NoSetting(_)) == (settings.size == 0)
 
   var walk = Walk.start(tree), has_more = true, examined: Size = 0
-  var record: Score? = none, factors = List<Factor>(), position: Size = 0
+  var record: Score? = none, factors = List<Factor>(), position: Size = 0, total: Tally? = none
   while has_more {
     invariant is_at(tree, walk, has_more, examined) and examined <= settings.size
 
@@ -84,16 +86,17 @@ pub fn choose(tree: Tree, goal: Goal, batch_size: BatchSize = 4096) -> Choice {
           // Nothing outranks a setting with no error, so it also leads those that weren't examined.
           prove leads(tree, goal, settings.size, record, position)
 
-          return Choice { factors, examined: position + 1, position }
+          return Choice { factors, examined: position + 1, position, tally: none }
         }
       }
 
+      total = tally.join(total, batch.tally)
       examined = end
     }
   }
 
   if record is none { fail NoDivider {} }
-  Choice { factors, examined, position }
+  Choice { factors, examined, position, tally: total }
 }
 
 // It's none if the setting isn't allowed, or leaves some port with no allowed divider.
@@ -131,7 +134,7 @@ pub fn too_many_settings(tree: Tree) -> never {
   panic("more than 2^56 shared settings were examined")
 }
 
-data Batch { size: Size, winner: score.Winner? }
+data Batch { size: Size, winner: score.Winner?, tally: Tally? }
 
 fn examine_all(
   tree: Tree,
@@ -161,12 +164,17 @@ fn examine(tree: Tree, goal: Goal, start: Walk, count: BatchSize, record: Score?
     score_at(tree, goal, i) == score_for(goal, tree.ports, clocks[i - first])
   }
 
-  winner = match goal {
-    :smallest_error => score.best_clock(tree.ports, clocks, record)
-    :fit => fit.best_clock(tree.ports, clocks, record)
+  match goal {
+    :smallest_error => Batch {
+      size: clocks.size,
+      winner: score.best_clock(tree.ports, clocks, record),
+      tally: none,
+    }
+    :fit => {
+      found = fit.survey(tree.ports, clocks, record)
+      Batch { size: clocks.size, winner: found.winner, tally: found.tally }
+    }
   }
-
-  Batch { size: clocks.size, winner }
 }
 
 // Returns the clocks of the next `count` settings, or of as many as there are.

@@ -25,13 +25,27 @@ fn expect_the_models_choice(sample: Tree, goal: Goal, batch_size: BatchSize) {
   } else {
     expect choice.examined == settings.size
   }
+
+  expect (choice.tally is not none) == (goal is :fit and not best.worst.top.is_zero())
+  if choice.tally is some(total) { expect_the_models_tally(sample, total) }
+}
+
+fn expect_the_models_tally(sample: Tree, total: Tally) {
+  usable = model.usable_outcomes(sample)
+  expect total.all_pass == usable.count(outcome => not outcome.flags.has(true))
+  expect total.ports.size == sample.ports.size
+  for at, part in total.ports {
+    smallest = model.exact(part.smallest_error.numerator, part.smallest_error.denominator)
+    expect part.passes == usable.count(outcome => not outcome.flags[at])
+    expect smallest.compare(model.smallest_error(usable, at)) == 0
+  }
 }
 
 test "it chooses the model's setting, whatever the batch size" (seed: u64, batch_size: SmallBatch) {
   expect_the_models_choice(each(samples.small_and_wide(seed)), each(goals), batch_size)
 }
 
-test "a record carries over from one round to the next" {
+test "a record and a tally carry over from one round to the next" {
   sample = description.parse("""
     crystal 1009
     multiply up bits=5 output=0..1GHz
