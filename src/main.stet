@@ -1,4 +1,4 @@
-// clockplan [FILE]
+// clockplan [--fit] [FILE]
 //
 // Reads a clock tree's description, and prints the settings that bring its serial ports closest to
 // their wanted rates.
@@ -10,6 +10,7 @@ import system
 import ./description
 import ./planner
 import ./report
+import ./score { Goal }
 import ./search
 import ./tree { Tree }
 
@@ -20,7 +21,10 @@ import ./tree { Tree }
 //   multiply pll bits=8 factors=16..200 output=400MHz..1.6GHz
 //   divide post bits=4 offset=1 output=20MHz..200MHz
 //   port console rate=115200 oversample=16 bits=6/12 tolerance=50ppm
-data Options { file: cli.FileOrDash? }
+data Options {
+  file: cli.FileOrDash?,
+  fit: Bool,  // flag the fewest ports, and then use the smallest share of any tolerance
+}
 
 Options is cli.Cli { file as "FILE" }
 
@@ -58,7 +62,8 @@ fn run() -> u8 {
   }
 
   tree = read_tree(options.file)
-  solution = planner.solve(tree, :smallest_error) catch e {
+  goal: Goal = if options.fit { :fit } else { :smallest_error }
+  solution = planner.solve(tree, goal) catch e {
     reason = match e {
       planner.Blocked(blocked) =>
         "no setting keeps {tree.stages[blocked.stage].name} within its limits"
@@ -68,7 +73,7 @@ fn run() -> u8 {
     fail Failure { exit_code: exit_no_plan, message: reason }
   }
 
-  print(report.text(tree, solution.plan, solution.examined))
+  print(report.text(tree, goal, solution))
   if solution.plan.flagged_count() > 0 { exit_flagged } else { 0 }
 }
 

@@ -2,10 +2,13 @@
 // reduces fractions by its own plain means. One space stands for any padding between words.
 import big { Integer }
 import ./model { Exact, Outcome, exact }
+import ./score { Goal }
 import ./tree { Tree }
 
-pub fn lines(tree: Tree, best: Outcome) -> List<Text> {
-  registers(tree, best) + [""] + rates(tree, best) + [""] + closing_lines(tree, best)
+pub fn lines(tree: Tree, goal: Goal, best: Outcome) -> List<Text> {
+  fits = goal is :fit
+  tables = registers(tree, best) + [""] + rates(tree, best, fits) + [""]
+  tables + closing_lines(tree, best, fits) + if fits { flagged_lines(tree, best) } else { [] }
 }
 
 fn registers(tree: Tree, best: Outcome) -> List<Text> {
@@ -27,8 +30,9 @@ fn registers(tree: Tree, best: Outcome) -> List<Text> {
   rows
 }
 
-fn rates(tree: Tree, best: Outcome) -> List<Text> {
-  var rows: List<Text> = ["port wanted rate exactly error (ppm) tolerance verdict"]
+fn rates(tree: Tree, best: Outcome, fits: Bool) -> List<Text> {
+  last_headings = if fits { "used verdict" } else { "verdict" }
+  var rows: List<Text> = ["port wanted rate exactly error (ppm) tolerance {last_headings}"]
   for at, part in tree.ports {
     divider = best.dividers[at]
     rate =
@@ -37,17 +41,22 @@ fn rates(tree: Tree, best: Outcome) -> List<Text> {
     wanted = decimal(Integer.from_int(part.rate), 1000).without_trailing_zeros()
     tolerance = decimal(Integer.from_int(part.tolerance), million).without_trailing_zeros()
     verdict = if best.flags[at] { "OUT OF TOLERANCE" } else { "ok" }
-    rows.push("{part.name} {wanted} {hertz(rate)} {sign}{ppm(divider.error)} {tolerance} {verdict}")
+    start = "{part.name} {wanted} {hertz(rate)} {sign}{ppm(divider.error)} {tolerance}"
+    used = percent(model.share(divider.error, part.tolerance))
+    rows.push(if fits { "{start} {used} {verdict}" } else { "{start} {verdict}" })
   }
 
   rows
 }
 
-fn closing_lines(tree: Tree, best: Outcome) -> List<Text> {
+fn closing_lines(tree: Tree, best: Outcome, fits: Bool) -> List<Text> {
   settings = model.settings(tree, tree.stages.size)
   search = if best.worst.top.is_zero() {
     earlier = settings.count(setting => setting.factors < best.setting.factors)
     "Every rate is exact, so the search stopped after {(earlier + 1).with_noun("shared setting")}."
+  } else if fits {
+    all_pass = model.usable_outcomes(tree).count(other => not other.flags.has(true))
+    "All ports pass together in {out_of(all_pass, tree)}."
   } else {
     "The worst error is {ppm(best.worst)} ppm, the smallest from {settings.size.with_noun("shared setting")}."
   }
@@ -62,6 +71,24 @@ fn closing_lines(tree: Tree, best: Outcome) -> List<Text> {
   [search, verdict]
 }
 
+fn flagged_lines(tree: Tree, best: Outcome) -> List<Text> {
+  usable = model.usable_outcomes(tree)
+  var found = List<Text>()
+  for at, part in tree.ports {
+    if not best.flags[at] { continue }
+    passes = out_of(usable.count(other => not other.flags[at]), tree)
+    smallest = ppm(model.smallest_error(usable, at))
+    found.push("{part.name} passes in {passes}, and its smallest error is {smallest} ppm.")
+  }
+
+  found
+}
+
+fn out_of(count: Int, tree: Tree) -> Text {
+  total = model.settings(tree, tree.stages.size).size
+  "{count.with_commas()} of {total.with_noun("shared setting")}"
+}
+
 const million = 1_000_000
 
 // The rounded column, and then the exact one.
@@ -70,8 +97,17 @@ fn hertz(millihertz: Exact) -> Text {
 }
 
 fn ppm(error: Exact) -> Text {
-  (whole, rest) = divide(error.top.mul_int(million * million), error.bottom)
-  decimal(if rest.is_zero() { whole } else { whole.add_int(1) }, million)
+  decimal(rounded_up(error.times(million * million, 1)), million)
+}
+
+fn percent(share: Exact?) -> Text {
+  finite = share else return "inf"
+  "{decimal(rounded_up(finite.times(100 * 100, 1)), 100)}%"
+}
+
+fn rounded_up(number: Exact) -> Integer {
+  (whole, rest) = divide(number.top, number.bottom)
+  if rest.is_zero() { whole } else { whole.add_int(1) }
 }
 
 // A tie goes to the even number.

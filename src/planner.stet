@@ -12,10 +12,12 @@ import ./search
 import ./serial { SerialPort }
 import ./setting
 import ./stage { Factor }
+import ./tally { Tally }
 import ./tree { Tree }
 import ./walk
 
-pub data Solution { plan: Plan, examined: Size }
+// There's a tally if the goal is `fit`, unless every rate is exact.
+pub data Solution { plan: Plan, examined: Size, tally: Tally? = none }
 
 // No setting gets this stage within its limits while the stages before it are within theirs.
 pub data Blocked { stage: Size }
@@ -56,9 +58,9 @@ pub fn solve(tree: Tree, goal: Goal) -> Solution {
     best_is_unbeaten(tree, found, best)
   }
 
-  solution = Solution { plan: found, examined: choice.examined }
-  prove search.is_first_best(tree, goal, choice.position)
-    and is_from(tree, choice.position, solution)
+  spec position = choice.position
+  solution = Solution { plan: found, examined: choice.examined, tally: choice.tally }
+  prove search.is_first_best(tree, goal, position) and is_from(tree, position, solution)
   solution
 }
 

@@ -3,7 +3,8 @@ import big { Integer }
 import unicode
 import ./fraction { Fraction }
 import ./plan { Plan, PortPlan, is_right }
-import ./planner
+import ./planner { Solution }
+import ./score { Goal }
 import ./serial { SerialPort }
 import ./tree { Tree }
 
@@ -13,11 +14,16 @@ const hertz_places = 3
 // above the printed tolerance exactly when the port is flagged, and is 0 only if the rate is exact.
 const ppm_places = 6
 
-pub fn text(tree: Tree, plan: Plan, examined: Size) -> Text {
-  // The report says that the plan is the best, so no other may be printed.
-  proved require is_right(tree, plan) and planner.is_unbeaten(tree, plan)
+const percent_places = 2
 
-  "{registers_table(tree, plan)}\n{rates_table(tree, plan)}\n{summary(plan, examined)}"
+pub fn text(tree: Tree, goal: Goal, solution: Solution) -> Text {
+  // The report says that the plan is the best, so no other may be printed.
+  proved require is_right(tree, solution.plan)
+    and if goal is :smallest_error { planner.is_unbeaten(tree, solution.plan) }
+
+  registers = registers_table(tree, solution.plan)
+  rates = rates_table(tree, solution.plan, shows_used: goal is :fit)
+  "{registers}\n{rates}\n{summary(solution)}{flagged_lines(tree, solution)}"
 }
 
 fn registers_table(tree: Tree, plan: Plan) -> Text {
@@ -52,36 +58,49 @@ fn registers_table(tree: Tree, plan: Plan) -> Text {
   unicode.format_table(rows, [:left, :left, :left, :right, :left])
 }
 
-fn rates_table(tree: Tree, plan: Plan) -> Text {
+fn rates_table(tree: Tree, plan: Plan, shows_used: Bool) -> Text {
   require plan.ports.size == tree.ports.size
 
-  var rows: List<List<Text>> = [
-    ["port", "wanted", "rate", "exactly", "error (ppm)", "tolerance", "verdict"],
-  ]
-  for at, part in plan.ports { rows.push(rate_row(tree.ports[at], part)) }
-  unicode.format_table(rows, [:left, :right, :right, :left, :right, :right, :left])
+  var heading: List<Text> = ["port", "wanted", "rate", "exactly", "error (ppm)", "tolerance"]
+  var alignments: List<unicode.Align> = [:left, :right, :right, :left, :right, :right]
+  if shows_used {
+    heading.push("used")
+    alignments.push(:right)
+  }
+
+  heading.push("verdict")
+  alignments.push(:left)
+
+  var rows: List<List<Text>> = [heading]
+  for at, part in plan.ports { rows.push(rate_row(tree.ports[at], part, shows_used)) }
+  unicode.format_table(rows, alignments)
 }
 
-fn rate_row(serial: SerialPort, part: PortPlan) -> List<Text> {
+fn rate_row(serial: SerialPort, part: PortPlan, shows_used: Bool) -> List<Text> {
   output = hertz(part.output.numerator, part.output.denominator)
   rate = Hertz { ..output, denominator: output.denominator.mul_int(serial.oversample) }
   sign = if part.error.numerator == 0 { "" } else if part.is_slow { "-" } else { "+" }
-  [
+  var row: List<Text> = [
     serial.name,
     decimal(Integer.from_int(serial.rate), hertz_places).without_trailing_zeros(),
     rate.rounded(),
     rate.exact(),
     "{sign}{ppm(part.error)}",
     decimal(Integer.from_int(serial.tolerance), ppm_places).without_trailing_zeros(),
-    if part.is_flagged { "OUT OF TOLERANCE" } else { "ok" },
   ]
+  if shows_used { row.push(used(serial, part.error)) }
+  row.push(if part.is_flagged { "OUT OF TOLERANCE" } else { "ok" })
+  row
 }
 
-fn summary(plan: Plan, examined: Size) -> Text {
+fn summary(solution: Solution) -> Text {
+  plan = solution.plan
   worst = plan.worst_error()
-  settings = examined.with_noun("shared setting", "shared settings")
+  settings = shared_settings(solution.examined)
   search = if worst.numerator == 0 {
     "Every rate is exact, so the search stopped after {settings}."
+  } else if solution.tally is some(total) {
+    "All ports pass together in {total.all_pass.with_commas()} of {settings}."
   } else {
     "The worst error is {ppm(worst)} ppm, the smallest from {settings}."
   }
@@ -94,6 +113,24 @@ fn summary(plan: Plan, examined: Size) -> Text {
 
   "{search}\n{verdict}\n"
 }
+
+// Says of each flagged port whether it's hopeless, or only loses to the others.
+fn flagged_lines(tree: Tree, solution: Solution) -> Text {
+  total = solution.tally else return ""
+  settings = shared_settings(solution.examined)
+  var rows = List<List<Text>>()
+  for at, part in solution.plan.ports {
+    if not part.is_flagged { continue }
+    passes = "passes in {total.ports[at].passes.with_commas()} of {settings}"
+    smallest = "its smallest error is {ppm(total.ports[at].smallest_error)} ppm"
+    rows.push(["{tree.ports[at].name} {passes}, and {smallest}."])
+  }
+
+  // A table of one column prints each name as the others do, with no control characters.
+  unicode.format_table(rows, [:left])
+}
+
+fn shared_settings(count: Size) -> Text { count.with_noun("shared setting", "shared settings") }
 
 data Hertz { numerator: Integer, denominator: Integer }
 
@@ -139,6 +176,33 @@ fn parts_per_trillion(error: Fraction) -> Integer {
 
   scaled = Integer.from_i128(error.numerator).mul_int(serial.parts_per_whole)
   divide(scaled, Integer.from_i128(error.denominator), :up)
+}
+
+fn used(part: SerialPort, error: Fraction) -> Text {
+  hundredths = hundredths_of_percent(part, error) else return "inf"
+  "{decimal(hundredths, percent_places)}%"
+}
+
+// Returns the error's share of the port's tolerance, rounded up. It's none if that's infinite.
+fn hundredths_of_percent(part: SerialPort, error: Fraction) -> Integer? {
+  spec top = error.numerator * 1_000_000_000_000 * 10_000
+  spec bottom = error.denominator * part.tolerance
+  claim (result is none) == (top > 0 and bottom == 0)
+  claim if result is some(share) {
+    if top == 0 {
+      share.value() == 0
+    } else {
+      (share.value() - 1) * bottom < top <= share.value() * bottom
+    }
+  }
+
+  // It reads above 100.00%, or inf, exactly when the port is flagged.
+  claim part.is_flagged(error) == if result is some(share) { share.value() > 10_000 } else { true }
+
+  if error.numerator == 0 { return Integer.from_int(0) }
+  if part.tolerance == 0 { return none }
+  scaled = Integer.from_i128(error.numerator).mul_int(serial.parts_per_whole * 10_000)
+  divide(scaled, Integer.from_i128(error.denominator).mul_int(part.tolerance), :up)
 }
 
 // Writes `units / 10^places`, where `units` isn't negative.

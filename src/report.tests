@@ -4,10 +4,10 @@ import ./samples
 import ./stage { Factor }
 
 // Returns the first port's row of rates, for a tree with no stages.
-fn row_for(source: Str) -> Text {
+fn row_for(source: Str, shows_used: Bool = false) -> Text {
   sample = description.parse(source)
   found = Plan.of(sample, []) else panic("the tree has a plan")
-  rate_row(sample.ports[0], found.ports[0]).join(" ")
+  rate_row(sample.ports[0], found.ports[0], shows_used).join(" ")
 }
 
 test "an error that's a hair over its tolerance doesn't round to look within it" {
@@ -15,6 +15,19 @@ test "an error that's a hair over its tolerance doesn't round to look within it"
     == "a 10000000000 10001000000.000 10001000000 +100.000000 100 ok"
   expect row_for("crystal 10001000000.001\nport a rate=10GHz tolerance=100ppm bits=1/1")
     == "a 10000000000 10001000000.001 10001000000001/1000 +100.000001 100 OUT OF TOLERANCE"
+}
+
+test "a port that's a hair over its tolerance has used more than 100.00%" {
+  (crystal, tolerance, ending) = each(
+    ("10001MHz", "100ppm", " 100.00% ok"),
+    ("10001000000.001", "100ppm", " 100.01% OUT OF TOLERANCE"),
+    ("10GHz", "0ppm", " 0.00% ok"),
+    ("10000000000.001", "0ppm", " inf OUT OF TOLERANCE"),
+    ("10000000000.001", "100%", " 0.01% ok"),
+    ("50GHz", "0.000001ppm", " 400000000000000.00% OUT OF TOLERANCE"),
+  )
+  source = "crystal {crystal}\nport a rate=10GHz tolerance={tolerance} bits=1/1"
+  expect row_for(source, shows_used: true).ends_with(ending)
 }
 
 test "a slow rate has a minus sign, and an exact one has none" {
@@ -48,7 +61,9 @@ test "the printed rates and errors follow from the printed registers" (seed: u64
   best = model.best_outcome(sample) else return
   found =
     Plan.of(sample, best.setting.factors.map(factor => Factor(factor))) else panic("it's allowed")
-  rows = text(sample, found, 1).lines().map(line => line.words().map(word => "{word}"))
+  rows = text(sample, :smallest_error, Solution { plan: found, examined: 1 })
+    .lines()
+    .map(line => line.words().map(word => "{word}"))
 
   var clock = exact(sample.crystal, 1000)
   for at, part in sample.stages {
