@@ -36,6 +36,17 @@ pub fn parse(text: Str) -> Tree {
   Tree { crystal, stages: draft.stages, ports: draft.ports }
 }
 
+// Finds a port's position by its name, which matches as it does within a description.
+pub type PortNames { positions: Map<Text, Size> }
+
+pub fn PortNames.of(tree: Tree) -> PortNames {
+  var positions = Map<Text, Size>()
+  for at, part in tree.ports { positions[visible(part.name)] = at }
+  PortNames { positions }
+}
+
+pub fn PortNames.find(self, name: Str) -> Size? { @positions.get(visible(name)) }
+
 // What's wrong with the line that's being read.
 data Problem { message: Text }
 

@@ -12,8 +12,13 @@ fn port_at(rate: Int, percent: Int, slowest: u32 = 1) -> SerialPort {
   }
 }
 
-fn winner_among(ports: [SerialPort], rates: [Int]) -> Size? {
-  survey(ports, rates.map(rate => Frequency { numerator: rate, divisor: 1 }), none).winner?.at
+fn winner_among(ports: [SerialPort], rates: [Int], kept: [Size] = []) -> Size? {
+  survey(
+    ports,
+    Set.of(kept),
+    rates.map(rate => Frequency { numerator: rate, divisor: 1 }),
+    none,
+  ).winner?.at
 }
 
 test "fewer flags win, however far off the flagged port is" {
@@ -37,12 +42,19 @@ test "an exact rate with no tolerance has no share, and a full tie goes to the e
   expect winner_among([strict, port_at(100, 50)], [80, 110, 90]) == 1
 }
 
+test "a clock that flags a kept port never wins, however many others it passes" {
+  ports = [port_at(100, 1), port_at(100, 1), port_at(200, 1)]
+  expect winner_among(ports, [100, 200]) == 0
+  expect winner_among(ports, [100, 200], kept: [2]) == 1
+  expect winner_among(ports, [100, 200], kept: [0, 2]) is none
+}
+
 test "a clock that leaves one port with no divider adds nothing to another port's tally" {
   limited = SerialPort { ..port_at(120, 10), limits: frequency.Limits { low: 110, high: 200 } }
   clocks = [100, 110, 150].map(rate => Frequency { numerator: rate, divisor: 1 })
-  expect survey([port_at(100, 10), limited], clocks, none).tally is some(total)
+  expect survey([port_at(100, 10), limited], Set(), clocks, none).tally is some(total)
     and total.all_pass == 1
     and total.ports[0].passes == 1
     and total.ports[0].smallest_error == Fraction { numerator: 10, denominator: 100 }
-  expect survey([port_at(100, 10), limited], clocks[..1], none).tally is none
+  expect survey([port_at(100, 10), limited], Set(), clocks[..1], none).tally is none
 }

@@ -1,4 +1,4 @@
-// clockplan [--fit] [FILE]
+// clockplan [--fit] [--keep NAME]... [FILE]
 //
 // Reads a clock tree's description, and prints the settings that bring its serial ports closest to
 // their wanted rates.
@@ -24,9 +24,10 @@ import ./tree { Tree }
 data Options {
   file: cli.FileOrDash?,
   fit: Bool,  // flag the fewest ports, and then use the smallest share of any tolerance
+  keep: List<cli.AnyText>,  // as --fit, but this port has to pass
 }
 
-Options is cli.Cli { file as "FILE" }
+Options is cli.Cli { file as "FILE", keep as "--keep NAME" }
 
 const exit_flagged: u8 = 1
 const exit_bad_input: u8 = 2
@@ -48,6 +49,34 @@ fn read_tree(file: cli.FileOrDash?) -> Tree {
   }
 }
 
+fn read_goal(options: Options, tree: Tree) -> Goal {
+  if not options.fit and options.keep.is_empty() { return :smallest_error }
+
+  var kept = Set<Size>()
+  names = description.PortNames.of(tree)
+  for argument in options.keep {
+    // Bytes that aren't UTF-8 arrive as unprintable characters, which a match would ignore.
+    name = argument.text()
+    is_text = system.raw_name_bytes(name).utf8() is not none
+    if is_text and names.find(name) is some(at) {
+      kept.add(at)
+    } else {
+      fail Failure { exit_code: exit_bad_input, message: "--keep: no port is named \"{name}\"" }
+    }
+  }
+
+  :fit(kept)
+}
+
+fn kept_names(tree: Tree, goal: Goal) -> Text {
+  var names = List<Text>()
+  for at, part in tree.ports {
+    if goal is :fit(kept) and kept.has(at) { names.push(part.name) }
+  }
+
+  names.join(", ")
+}
+
 fn print(text: Str) {
   io.write_stdout(text) catch e {
     fail Failure { exit_code: exit_output_lost, message: "the output is incomplete: {e}" }
@@ -62,12 +91,14 @@ fn run() -> u8 {
   }
 
   tree = read_tree(options.file)
-  goal: Goal = if options.fit { :fit } else { :smallest_error }
+  goal = read_goal(options, tree)
   solution = planner.solve(tree, goal) catch e {
     reason = match e {
       planner.Blocked(blocked) =>
         "no setting keeps {tree.stages[blocked.stage].name} within its limits"
       search.NoDivider(_) => "no shared setting lets every port's output stay within its limits"
+      search.NotKept(_) =>
+        "no shared setting has every kept port within its tolerance: {kept_names(tree, goal)}"
     }
 
     fail Failure { exit_code: exit_no_plan, message: reason }

@@ -46,7 +46,7 @@ test "it prints the plan for a file, or for standard input" with scenarios {
 
 fn expect_the_models_report(sample: Tree, goal: Goal, printed: CommandResult) {
   best = model.best_outcome(sample, goal) else {
-    expect printed == refusal(3, why_no_plan(sample))
+    expect printed == refusal(3, why_no_plan(sample, goal))
     return
   }
 
@@ -56,7 +56,15 @@ fn expect_the_models_report(sample: Tree, goal: Goal, printed: CommandResult) {
   expect printed.stderr == ""
 }
 
-fn why_no_plan(sample: Tree) -> Text {
+fn not_kept(names: Str) -> Text {
+  "no shared setting has every kept port within its tolerance: {names}"
+}
+
+fn why_no_plan(sample: Tree, goal: Goal) -> Text {
+  if goal is :fit(kept) and not model.usable_outcomes(sample).is_empty() {
+    return not_kept(kept.keys().sorted().map(at => copy sample.ports[at].name).join(", "))
+  }
+
   for at, part in sample.stages {
     if model.settings(sample, at + 1).is_empty() {
       return "no setting keeps {part.name} within its limits"
@@ -305,6 +313,7 @@ test "each row has a name of its own, and plain ones that differ are accepted" (
 test "--help shows the format, and an unknown option exits with 2" with scenarios {
   with_tool(() => {
     expect run_command("--help").stdout.contains("crystal 25MHz")
+    expect run_command("--help").stdout.contains(each("--fit  ", "--keep NAME"))
     expect run_command("--fast").exit_code == 2
   })
 }
@@ -341,7 +350,7 @@ test "with --fit, every printed word is the model's" (seed: u64) with scenarios 
     for _ in 0..3 {
       for sample in samples.small_and_wide(rng.next()) {
         printed = run_command("--fit", input: writer.describe(sample, rng.next()))
-        expect_the_models_report(sample, :fit, printed)
+        expect_the_models_report(sample, :fit(Set()), printed)
       }
     }
   })
@@ -517,5 +526,89 @@ test "a closing line prints a name as the tables do, and one setting as one" wit
       1 port is outside its tolerance.
       a\u{fffd}b passes in 0 of 1 shared setting, and its smallest error is 500000.000000 ppm.
       """
+  })
+}
+
+test "with --keep, every printed word is the model's" (seed: u64) with scenarios {
+  var rng = random.new(seed)
+  with_tool(() => {
+    for _ in 0..3 {
+      for sample in samples.small_and_wide(rng.next()) {
+        kept = samples.kept_ports(sample, rng.next())
+        arguments = kept.map(at => "--keep {sample.ports[at].name}").join(" ")
+        printed = run_command(arguments, input: writer.describe(sample, rng.next()))
+        expect_the_models_report(sample, :fit(Set.of(kept)), printed)
+      }
+    }
+  })
+}
+
+test "a kept port passes, and the counts include the settings that it rules out" with scenarios {
+  stdout = """
+    part     register  effect   output (Hz)  exactly
+    crystal                    12000000.000  12000000
+    pll      5         x 5     60000000.000  60000000
+    link     M=1 N=38  x 1/38   1578947.368  30000000/19
+    camera   M=1 N=3   x 1/3   20000000.000  20000000
+    modem    M=1 N=4   x 1/4   15000000.000  15000000
+    sensor   M=1 N=50  x 1/50   1200000.000  1200000
+
+    port     wanted         rate  exactly        error (ppm)  tolerance      used  verdict
+    link     100000    98684.211  1875000/19   -13157.894737       1000  1315.79%  OUT OF TOLERANCE
+    camera  1500000  1250000.000  1250000     -166666.666667      10000  1666.67%  OUT OF TOLERANCE
+    modem    921600   937500.000  937500       +17252.604167      20000    86.27%  ok
+    sensor    74880    75000.000  75000         +1602.564103         50  3205.13%  OUT OF TOLERANCE
+
+    All ports pass together in 0 of 7 shared settings.
+    3 ports are outside their tolerances.
+    link passes in 4 of 7 shared settings, and its smallest error is 0.000000 ppm.
+    camera passes in 4 of 7 shared settings, and its smallest error is 0.000000 ppm.
+    sensor passes in 0 of 7 shared settings, and its smallest error is 1602.564103 ppm.
+
+    """
+  with_tool(() => {
+    expect run_command("--keep modem", input: rivals) == CommandResult { exit_code: 1, stdout }
+  })
+}
+
+test "kept ports that can't pass together are each named once, and exit with 3" with scenarios {
+  with_tool(() => {
+    expect run_command("--keep link --fit --keep modem", input: rivals)
+      == refusal(3, not_kept("link, modem"))
+    expect run_command("--keep modem --keep link --keep modem", input: rivals)
+      == refusal(3, not_kept("link, modem"))
+    expect run_command("--keep sensor", input: rivals) == refusal(3, not_kept("sensor"))
+  })
+}
+
+test "a name that isn't a port's is quoted, and exits with 2" with scenarios {
+  name = each("pll", "crystal", "Modem", "modem ", "", "--fit")
+  with_tool(() => {
+    expect run_command("--keep link --keep '{name}' --keep other", input: rivals)
+      == refusal(2, "--keep: no port is named \"{name}\"")
+  })
+}
+
+test "an unknown name comes after the description's mistakes, and before any search"
+    with scenarios {
+  blocked = small.replace("2MHz..6MHz", "8MHz..9MHz")
+  with_tool(() => {
+    expect run_command("--keep x", input: "") == refusal(2, "there's no crystal")
+    expect run_command("--keep x", input: blocked) == refusal(2, "--keep: no port is named \"x\"")
+    expect run_command("--keep keypad", input: blocked) == run_command("", input: blocked)
+  })
+}
+
+test "a kept name matches as names do within a description" with scenarios {
+  (described, typed) = each(
+    ("modém", "mode\u{301}m"),
+    ("mode\u{301}m", "modém"),
+    ("mo\u{200b}dem", "modem\u{1}"),
+    ("-m", "-m"),
+  )
+  input = rivals.replace("modem", described)
+  with_tool(() => {
+    printed = run_command("--keep {typed}", input: input)
+    expect printed.exit_code == 1 and printed.stdout.contains(" 86.27%  ok\n")
   })
 }

@@ -136,7 +136,10 @@ pub fn usable_outcomes(tree: Tree) -> List<Outcome> {
 pub fn best_outcome(tree: Tree, goal: Goal = :smallest_error) -> Outcome? {
   match goal {
     :smallest_error => closest(usable_outcomes(tree))
-    :fit => closest(best_fits(tree, usable_outcomes(tree)))
+    :fit(kept) => {
+      allowed = usable_outcomes(tree).filter(other => kept.all(at => not other.flags[at]))
+      closest(best_fits(tree, allowed))
+    }
   }
 }
 

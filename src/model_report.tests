@@ -6,7 +6,7 @@ import ./score { Goal }
 import ./tree { Tree }
 
 pub fn lines(tree: Tree, goal: Goal, best: Outcome) -> List<Text> {
-  fits = goal is :fit
+  fits = goal is :fit(_)
   tables = registers(tree, best) + [""] + rates(tree, best, fits) + [""]
   tables + closing_lines(tree, best, fits) + if fits { flagged_lines(tree, best) } else { [] }
 }

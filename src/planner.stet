@@ -36,7 +36,7 @@ pub fn solve(tree: Tree, goal: Goal) -> Solution {
     }
   }
 
-  claim if fails {
+  claim if fails Blocked(_) or fails search.NoDivider(_) {
     every factors: List<Factor> { has_no_plan(tree, factors) }
   }
 

@@ -22,7 +22,7 @@ pub fn text(tree: Tree, goal: Goal, solution: Solution) -> Text {
     and if goal is :smallest_error { planner.is_unbeaten(tree, solution.plan) }
 
   registers = registers_table(tree, solution.plan)
-  rates = rates_table(tree, solution.plan, shows_used: goal is :fit)
+  rates = rates_table(tree, solution.plan, shows_used: goal is :fit(_))
   "{registers}\n{rates}\n{summary(solution)}{flagged_lines(tree, solution)}"
 }
 

@@ -9,6 +9,12 @@ import ./tree { Tree }
 
 pub fn small_and_wide(seed: u64) -> List<Tree> { [small_tree(seed), wide_tree(seed)] }
 
+// Draws the positions of one or two ports to keep, which may be the same.
+pub fn kept_ports(sample: Tree, seed: u64) -> List<Size> {
+  var rng = random.new(~seed)
+  List.filled_by(rng.between(1, 2), _ => Size(rng.below(sample.ports.size)))
+}
+
 // It's small enough for the model to try every register value, and its numbers are close enough
 // together to tie, and to land on limits.
 pub fn small_tree(seed: u64) -> Tree {

@@ -4,8 +4,8 @@ import ./frequency { Frequency }
 import ./serial { SerialPort }
 import ./share { Share }
 
-// What the plan is chosen for.
-pub type Goal = smallest_error | fit
+// What the plan is chosen for. The kept ports, given by their positions, have to pass.
+pub type Goal = smallest_error | fit(kept: Set<Size>)
 
 // How the ports do when each has its best divider. Only the goal `fit` works out their shares.
 pub data Score { worst_error: Fraction, flagged: Size, largest_share: Share = share.zero }
@@ -15,7 +15,7 @@ pub fn Score.beats(self, record: Score?, goal: Goal) -> Bool {
   claim result == outranks(self, record, goal)
 
   other = record else return true
-  if goal is :fit {
+  if goal is :fit(_) {
     if @flagged != other.flagged { return @flagged < other.flagged }
     if other.largest_share.is_less(@largest_share) { return false }
     if @largest_share.is_less(other.largest_share) { return true }
@@ -73,7 +73,7 @@ pub spec fn outranks(first: Score?, second: Score?, goal: Goal) -> Bool {
   match goal {
     :smallest_error => has_smaller_error
       or (fraction.is_at_most(score.worst_error, other.worst_error) and has_fewer_flags)
-    :fit => has_fewer_flags
+    :fit(_) => has_fewer_flags
       or (score.flagged == other.flagged
         and share.is_at_most(score.largest_share, other.largest_share)
         and (not share.is_at_most(other.largest_share, score.largest_share) or has_smaller_error))

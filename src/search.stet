@@ -23,6 +23,9 @@ pub data Choice { factors: List<Factor>, examined: Size, position: Size, tally: 
 // The stages can all stay within their limits, but then some port always has no allowed divider.
 pub data NoDivider {}
 
+// Some setting gives every port a divider, but each that does flags a kept port.
+pub data NotKept {}
+
 // Examines every allowed setting, unless it meets one with no error at all, which nothing can beat.
 //
 // The batches of a round run on all cores, and each has the record from earlier rounds to beat.
@@ -95,11 +98,13 @@ pub fn choose(tree: Tree, goal: Goal, batch_size: BatchSize = 4096) -> Choice {
     }
   }
 
+  if record is none and total is not none { fail NotKept {} }
   if record is none { fail NoDivider {} }
   Choice { factors, examined, position, tally: total }
 }
 
-// It's none if the setting isn't allowed, or leaves some port with no allowed divider.
+// It's none if the setting isn't allowed, leaves some port with no allowed divider, or flags a kept
+// one.
 pub spec fn score_of(tree: Tree, goal: Goal, factors: [Factor]) -> Score? {
   score_for(goal, tree.ports, try setting.output(tree, factors))
 }
@@ -107,7 +112,7 @@ pub spec fn score_of(tree: Tree, goal: Goal, factors: [Factor]) -> Score? {
 pub spec fn score_for(goal: Goal, ports: [SerialPort], clock: Frequency) -> Score? {
   match goal {
     :smallest_error => Score.of(ports, clock)
-    :fit => fit.score_at(ports, clock)
+    :fit(kept) => fit.score_at(ports, kept, clock)
   }
 }
 
@@ -170,8 +175,8 @@ fn examine(tree: Tree, goal: Goal, start: Walk, count: BatchSize, record: Score?
       winner: score.best_clock(tree.ports, clocks, record),
       tally: none,
     }
-    :fit => {
-      found = fit.survey(tree.ports, clocks, record)
+    :fit(kept) => {
+      found = fit.survey(tree.ports, kept, clocks, record)
       Batch { size: clocks.size, winner: found.winner, tally: found.tally }
     }
   }

@@ -4,15 +4,17 @@ import ./samples
 
 type SmallBatch = Int where 1 <= it <= 9
 
-const goals: List<Goal> = [:smallest_error, :fit]
+fn goals(kept: [Size]) -> List<Goal> { [:smallest_error, :fit(Set()), :fit(Set.of(kept))] }
 
 fn expect_the_models_choice(sample: Tree, goal: Goal, batch_size: BatchSize) {
   settings = model.settings(sample, sample.stages.size)
   best = model.best_outcome(sample, goal) else {
     if settings.is_empty() {
       expect choose(sample, goal, batch_size) fails walk.NoSetting {}
-    } else {
+    } else if model.usable_outcomes(sample).is_empty() {
       expect choose(sample, goal, batch_size) fails NoDivider {}
+    } else {
+      expect choose(sample, goal, batch_size) fails NotKept {}
     }
 
     return
@@ -26,7 +28,7 @@ fn expect_the_models_choice(sample: Tree, goal: Goal, batch_size: BatchSize) {
     expect choice.examined == settings.size
   }
 
-  expect (choice.tally is not none) == (goal is :fit and not best.worst.top.is_zero())
+  expect (choice.tally is not none) == (goal is :fit(_) and not best.worst.top.is_zero())
   if choice.tally is some(total) { expect_the_models_tally(sample, total) }
 }
 
@@ -42,7 +44,8 @@ fn expect_the_models_tally(sample: Tree, total: Tally) {
 }
 
 test "it chooses the model's setting, whatever the batch size" (seed: u64, batch_size: SmallBatch) {
-  expect_the_models_choice(each(samples.small_and_wide(seed)), each(goals), batch_size)
+  sample = each(samples.small_and_wide(seed))
+  expect_the_models_choice(sample, each(goals(samples.kept_ports(sample, seed))), batch_size)
 }
 
 test "a record and a tally carry over from one round to the next" {
@@ -54,7 +57,7 @@ test "a record and a tally carry over from one round to the next" {
     port b rate=173 tolerance=1% bits=2/3
     """)
   expect choose(sample, :smallest_error).examined > 3 * batches_per_round
-  expect_the_models_choice(sample, each(goals), each(1, 3))
+  expect_the_models_choice(sample, each(goals([1])), each(1, 3))
 }
 
 test "it matches the model at the highest frequencies and the largest divisor" {
@@ -67,5 +70,5 @@ test "it matches the model at the highest frequencies and the largest divisor" {
     port fast rate=50GHz tolerance=1ppm bits=2/2
     port odd rate=3333333333.337 oversample=7 tolerance=1% bits=3/4
     """)
-  expect_the_models_choice(sample, each(goals), 7)
+  expect_the_models_choice(sample, each(goals([1])), 7)
 }
