@@ -109,6 +109,11 @@ pub spec fn is_right(tree: Tree, plan: Plan) -> Bool {
     }
 }
 
+pub proof fn flags_are_right(tree: Tree, plan: Plan) {
+  require is_right(tree, plan)
+  claim every at, part in plan.ports { part.is_flagged == tree.ports[at].is_flagged(part.error) }
+}
+
 // Each port has the error that the search scored it by.
 pub spec fn is_tuned(tree: Tree, clock: Frequency, ports: [PortPlan]) -> Bool {
   ports.size == tree.ports.size

@@ -18,8 +18,8 @@ const percent_places = 2
 
 pub fn text(tree: Tree, goal: Goal, solution: Solution) -> Text {
   // The report says that the plan is the best, so no other may be printed.
-  proved require is_right(tree, solution.plan)
-    and if goal is :smallest_error { planner.is_unbeaten(tree, solution.plan) }
+  proved require is_right(tree, solution.plan) and planner.is_best(tree, goal, solution.plan)
+  proved require planner.has_right_tally(tree, goal, solution)
 
   registers = registers_table(tree, solution.plan)
   rates = rates_table(tree, solution.plan, shows_used: goal is :fit(_))
@@ -116,6 +116,9 @@ fn summary(solution: Solution) -> Text {
 
 // Says of each flagged port whether it's hopeless, or only loses to the others.
 fn flagged_lines(tree: Tree, solution: Solution) -> Text {
+  require solution.plan.ports.size == tree.ports.size
+  require if solution.tally is some(total) { total.ports.size == tree.ports.size }
+
   total = solution.tally else return ""
   settings = shared_settings(solution.examined)
   var rows = List<List<Text>>()

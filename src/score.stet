@@ -84,6 +84,14 @@ pub proof fn ranks_are_ordered(a: Score?, b: Score?, c: Score?, goal: Goal) {
   claim if outranks(a, b, goal) and not outranks(c, b, goal) {
     outranks(a, c, goal) and not outranks(c, a, goal)
   }
+
+  if goal is :fit(_) and a is some(first) and b is some(second) and c is some(third) {
+    (x, y, z) = (first.largest_share, second.largest_share, third.largest_share)
+    share.order_is_total(y, z)
+    share.order_is_transitive(x, y, z)
+    share.order_is_transitive(z, x, y)
+    share.order_is_transitive(y, z, x)
+  }
 }
 
 // Whether the first has a worst error at most the second's. Having no score is worst of all.

@@ -44,6 +44,25 @@ pub fn choose(tree: Tree, goal: Goal, batch_size: BatchSize = 4096) -> Choice {
       == if best.worst_error.numerator == 0 { result.position + 1 } else { settings.size }
   }
 
+  // The tally is that of every setting.
+  claim if succeeds and score_of(tree, goal, result.factors) is some(best) {
+    if best.worst_error.numerator == 0 {
+      result.tally is none
+    } else {
+      is_tallied(tree, goal, 0, settings.size, result.tally)
+    }
+  }
+
+  claim if succeeds and goal is :fit(_) and score_of(tree, goal, result.factors) is some(best) {
+    best.worst_error.numerator == 0 or result.tally is not none
+  }
+
+  claim if fails {
+    (fails NotKept(_))
+      == (goal is :fit(_)
+        and any clock in setting.clocks(tree) { tally.is_usable(tree.ports, clock) })
+  }
+
   claim fails == every i in 0..settings.size { score_at(tree, goal, i) is none }
   claim (fails walk.NoSetting(_)) == (settings.size == 0)
 
@@ -58,6 +77,7 @@ pub fn choose(tree: Tree, goal: Goal, batch_size: BatchSize = 4096) -> Choice {
       best.worst_error.numerator > 0 and position < settings.size and factors == settings[position]
     }
 
+    invariant is_tallied(tree, goal, 0, examined, total)
     decreases settings.size - examined
 
     spec first = examined
@@ -78,6 +98,7 @@ pub fn choose(tree: Tree, goal: Goal, batch_size: BatchSize = 4096) -> Choice {
       // The record is the best so far, so it's at least as good as the one that this batch had.
       invariant leads(tree, goal, examined, record, position)
         and not outranks(earlier, record, goal)
+      invariant is_tallied(tree, goal, 0, examined, total)
 
       proof merge(tree, goal, examined, earlier, record, position, batch)
       end = Size.of(examined + batch.size) else too_many_settings(tree)
@@ -93,11 +114,13 @@ pub fn choose(tree: Tree, goal: Goal, batch_size: BatchSize = 4096) -> Choice {
         }
       }
 
+      proof join_tallies(tree, goal, examined, end, total, batch.tally)
       total = tally.join(total, batch.tally)
       examined = end
     }
   }
 
+  proof tally_shows_usable(tree, goal, total)
   if record is none and total is not none { fail NotKept {} }
   if record is none { fail NoDivider {} }
   Choice { factors, examined, position, tally: total }
@@ -129,6 +152,14 @@ pub spec fn is_first_best(tree: Tree, goal: Goal, at: Int) -> Bool {
     and every i in 0..at {
       outranks(score_at(tree, goal, at), score_at(tree, goal, i), goal)
     }
+}
+
+// For the goal `fit`, it's the tally of the settings from `first` up to `end`. The other has none.
+pub spec fn is_tallied(tree: Tree, goal: Goal, first: Int, end: Int, total: Tally?) -> Bool {
+  0 <= first <= end <= setting.all(tree).size and match goal {
+    :smallest_error => total is none
+    :fit(_) => tally.is_right(tree.ports, setting.clocks(tree)[first..end], total)
+  }
 }
 
 // At the speed in README.md, this would take over 80 years.
@@ -165,6 +196,7 @@ fn examine(tree: Tree, goal: Goal, start: Walk, count: BatchSize, record: Score?
   claim is_batch(tree, goal, first, count, record, result)
 
   clocks = clocks_from(tree, start, count)
+  prove clocks == setting.clocks(tree)[first..first + clocks.size]
   prove every i in first..first + clocks.size {
     score_at(tree, goal, i) == score_for(goal, tree.ports, clocks[i - first])
   }

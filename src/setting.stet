@@ -40,6 +40,20 @@ pub proof fn start_is_allowed(tree: Tree, factors: [Factor], count: Int) {
 // Every allowed setting, in order of their register values, first stage first.
 pub spec fn all(tree: Tree) -> [[Factor]] { completions(tree, [], 1) }
 
+// The clock that each of those gives the ports.
+pub spec fn clocks(tree: Tree) -> [Frequency] {
+  opaque
+
+  claim result.size == all(tree).size
+  claim every at, clock in result { output(tree, all(tree)[at]) == clock }
+
+  prove every factors in all(tree) { is_allowed(tree, factors) } by {
+    all_are_listed(tree, factors)
+  }
+
+  all(tree).map(factors => output(tree, factors) else tree.source())
+}
+
 // The allowed settings that begin with `start`, and whose next factor is at least `least`.
 pub spec fn completions(tree: Tree, start: [Factor], least: Int) -> [[Factor]] {
   decreases (tree.stages.size - start.size, (1 << 33) - least)
@@ -68,14 +82,14 @@ pub proof fn all_are_in_order(tree: Tree) {
   completions_rise(tree, [], 1)
 }
 
-spec fn is_rising(settings: [[Factor]]) -> Bool {
+pub spec fn is_rising(settings: [[Factor]]) -> Bool {
   every later in 0..settings.size {
     every at in 0..later { is_lower(settings[at], settings[later]) }
   }
 }
 
 // At the first stage where they differ, `a` has the smaller factor.
-spec fn is_lower(a: [Factor], b: [Factor]) -> Bool {
+pub spec fn is_lower(a: [Factor], b: [Factor]) -> Bool {
   opaque
   any at in 0..min(a.size, b.size) { a[..at] == b[..at] and a[at] < b[at] }
 }

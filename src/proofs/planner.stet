@@ -5,11 +5,18 @@ proof fn same_scores(tree: Tree, goal: Goal, narrowed: Tree) {
   require narrowed.stages.size == tree.stages.size, narrowed.ports == tree.ports
   require narrowing.agrees(tree, narrowed)
   claim setting.all(narrowed) == setting.all(tree)
+  claim setting.clocks(narrowed) == setting.clocks(tree)
   claim every at in 0..setting.all(tree).size {
     search.score_at(narrowed, goal, at) == search.score_at(tree, goal, at)
   }
 
   narrowing.same_settings(tree, narrowed)
+  prove every at in 0..setting.all(tree).size {
+    setting.clocks(narrowed)[at] == setting.clocks(tree)[at]
+  } by {
+    setting.all_are_listed(tree, setting.all(tree)[at])
+  }
+
   prove every at in 0..setting.all(tree).size {
     search.score_at(narrowed, goal, at) == search.score_at(tree, goal, at)
   } by {
@@ -66,15 +73,17 @@ proof fn best_is_unbeaten(tree: Tree, found: Plan, best: Score) {
   }
 }
 
-proof fn no_score_means_no_plan(tree: Tree, goal: Goal) {
-  claim if every at in 0..setting.all(tree).size { search.score_at(tree, goal, at) is none } {
+proof fn no_score_means_no_plan(tree: Tree) {
+  claim if every at in 0..setting.all(tree).size {
+    search.score_at(tree, :smallest_error, at) is none
+  } {
     every factors: List<Factor> { has_no_plan(tree, factors) }
   }
 
-  if every at in 0..setting.all(tree).size { search.score_at(tree, goal, at) is none } {
+  if every at in 0..setting.all(tree).size { search.score_at(tree, :smallest_error, at) is none } {
     prove every factors: List<Factor> { has_no_plan(tree, factors) } by {
       if factors.size == tree.stages.size and setting.output(tree, factors) is some(clock) {
-        has_position(tree, goal, factors, clock)
+        has_position(tree, :smallest_error, factors, clock)
       }
     }
   }

@@ -28,6 +28,7 @@ spec fn is_batch(
   batch.size == min(count, setting.all(tree).size - first)
     and if batch.winner is some(winner) { winner.at < batch.size }
     and is_verdict(tree, goal, first, record, batch)
+    and is_tallied(tree, goal, first, first + batch.size, batch.tally)
 }
 
 // The batch is right about the settings from `first` on, given the record that it had to beat.
@@ -64,4 +65,54 @@ proof fn merge(
   } else {
     leads(tree, goal, first + batch.size, record, at)
   }
+
+  best = if batch.winner is some(winner) { winner.score } else { earlier }
+  if outranks(best, record, goal) {
+    score.ranks_are_ordered(best, record, earlier, goal)
+    prove every i in 0..first {
+      outranks(best, score_at(tree, goal, i), goal)
+        and not outranks(score_at(tree, goal, i), best, goal)
+    } by {
+      score.ranks_are_ordered(best, record, score_at(tree, goal, i), goal)
+    }
+  } else {
+    prove every i in first..first + batch.size {
+      not outranks(score_at(tree, goal, i), record, goal)
+    } by {
+      score.ranks_are_ordered(score_at(tree, goal, i), record, best, goal)
+    }
+  }
+}
+
+proof fn join_tallies(
+  tree: Tree,
+  goal: Goal,
+  middle: Int,
+  end: Size,
+  first: Tally?,
+  second: Tally?,
+) {
+  require is_tallied(tree, goal, 0, middle, first), is_tallied(tree, goal, middle, end, second)
+  claim tally.can_join(first, second)
+  claim every total: Tally? {
+    if tally.is_join(first, second, total) { is_tallied(tree, goal, 0, end, total) }
+  }
+
+  if goal is :fit(_) {
+    clocks = setting.clocks(tree)
+    prove clocks[0..end] == clocks[0..middle] + clocks[middle..end]
+    tally.join_is_right(tree.ports, clocks[0..middle], clocks[middle..end], first, second)
+  }
+}
+
+proof fn tally_shows_usable(tree: Tree, goal: Goal, total: Tally?) {
+  require is_tallied(tree, goal, 0, setting.all(tree).size, total)
+  claim (total is not none)
+    == (goal is :fit(_)
+      and any clock in setting.clocks(tree) { tally.is_usable(tree.ports, clock) })
+  claim if goal is :fit(_) and total is none {
+    every at in 0..setting.all(tree).size { score_at(tree, goal, at) is none }
+  }
+
+  prove setting.clocks(tree)[0..setting.all(tree).size] == setting.clocks(tree)
 }

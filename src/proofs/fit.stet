@@ -1,0 +1,88 @@
+// Why the order of two scores is the order of the errors that they sum up.
+part of fit
+
+pub spec fn is_score(ports: [SerialPort], errors: [Fraction], found: Score) -> Bool {
+  errors.size == ports.size
+    and found.flagged == flagged_count(ports, errors)
+    and is_worst(errors, found.worst_error)
+    and is_largest(ports, errors, found.largest_share)
+}
+
+pub spec fn is_worst(errors: [Fraction], worst: Fraction) -> Bool {
+  every error in errors { fraction.is_at_most(error, worst) }
+    and (worst.numerator == 0 or any error in errors { error == worst })
+}
+
+spec fn is_largest(ports: [SerialPort], errors: [Fraction], largest: Share) -> Bool {
+  every at in 0..ports.size { share.is_at_most(share_of(ports, errors, at), largest) }
+    and (largest == share.zero
+      or any at in 0..ports.size { share_of(ports, errors, at) == largest })
+}
+
+pub proof fn score_is_right(ports: [SerialPort], kept: Set<Size>, clock: Frequency) {
+  claim (score_at(ports, kept, clock) is not none)
+    == (is_usable(ports, clock) and keeps(ports, kept, errors_at(ports, clock)))
+  claim if score_at(ports, kept, clock) is some(found) {
+    is_score(ports, errors_at(ports, clock), found)
+  }
+}
+
+pub proof fn scores_are_in_order(
+  ports: [SerialPort],
+  kept: Set<Size>,
+  a: [Fraction],
+  b: [Fraction],
+  first: Score,
+  second: Score,
+) {
+  require ports.size > 0, is_score(ports, a, first), is_score(ports, b, second)
+  claim outranks(first, second, :fit(kept)) == is_better(ports, a, b)
+
+  largest_decides(ports, a, b, first.largest_share, second.largest_share)
+  largest_decides(ports, b, a, second.largest_share, first.largest_share)
+  worst_decides(a, b, first.worst_error, second.worst_error)
+  share.order_is_total(first.largest_share, second.largest_share)
+}
+
+proof fn largest_decides(
+  ports: [SerialPort],
+  a: [Fraction],
+  b: [Fraction],
+  of_a: Share,
+  of_b: Share,
+) {
+  require ports.size > 0, is_largest(ports, a, of_a), is_largest(ports, b, of_b)
+  claim has_smaller_shares(ports, a, b) == not share.is_at_most(of_b, of_a)
+
+  if share.is_at_most(of_b, of_a) {
+    prove every at in 0..ports.size { share.is_at_most(share_of(ports, b, at), of_a) } by {
+      share.order_is_transitive(share_of(ports, b, at), of_b, of_a)
+    }
+
+    if of_a == share.zero {
+      prove every at in 0..ports.size {
+        share.is_at_most(share_of(ports, b, at), share_of(ports, a, 0))
+      }
+    }
+  } else {
+    prove every at in 0..ports.size { not share.is_at_most(of_b, share_of(ports, a, at)) } by {
+      share.order_is_transitive(of_b, share_of(ports, a, at), of_a)
+    }
+
+    prove of_b != share.zero
+  }
+}
+
+proof fn worst_decides(a: [Fraction], b: [Fraction], of_a: Fraction, of_b: Fraction) {
+  require a.size > 0, is_worst(a, of_a), is_worst(b, of_b)
+  claim has_smaller_errors(a, b) == not fraction.is_at_most(of_b, of_a)
+
+  if fraction.is_at_most(of_b, of_a) {
+    prove every error in b { fraction.is_at_most(error, of_a) }
+    if of_a.numerator == 0 {
+      prove every error in b { fraction.is_at_most(error, a[0]) }
+    }
+  } else {
+    prove every error in a { not fraction.is_at_most(of_b, error) }
+  }
+}
