@@ -36,6 +36,8 @@ pub fn survey(ports: [SerialPort], kept: Set<Size>, clocks: [Frequency], record:
   var winner: Winner? = none, best = record, total: Tally? = none, errors = List<Fraction>()
   for at, clock in clocks {
     invariant tally.is_right(ports, clocks[..at], total)
+
+    // The winner is the first best of the clocks so far.
     invariant best == if winner is some(found) { found.score } else { record }
     invariant every i in 0..at { not outranks(score_at(ports, kept, clocks[i]), best, goal) }
     invariant if winner is some(found) {
@@ -46,7 +48,6 @@ pub fn survey(ports: [SerialPort], kept: Set<Size>, clocks: [Frequency], record:
         }
     }
 
-    prove clocks[..at + 1] == clocks[..at] + [clock]
     if not tune_all(ports, clock, edit errors) {
       proof tally.join_is_right(ports, clocks[..at], [clock], total, none)
       continue
@@ -103,10 +104,7 @@ fn score_of(ports: [SerialPort], kept: Set<Size>, errors: [Fraction]) -> Score? 
   var worst_error = Fraction { numerator: 0, denominator: 1 }, flagged = 0
   var largest_share = share.zero
   for at, error in errors {
-    invariant every i in 0..at {
-      if kept.has(i) { not ports[i].is_flagged(errors[i]) }
-    }
-
+    // The three variables are the score of the ports so far.
     invariant flagged == range_list(0, at).count(i => is_flagged(ports, errors, i))
     invariant every i in 0..at { fraction.is_at_most(errors[i], worst_error) }
     invariant worst_error.numerator == 0 or any i in 0..at { errors[i] == worst_error }
@@ -117,7 +115,6 @@ fn score_of(ports: [SerialPort], kept: Set<Size>, errors: [Fraction]) -> Score? 
 
     used = Share { error, tolerance: ports[at].tolerance }
     proof share.order_is_total(used, largest_share)
-    proof share.order_is_total(used, used)
     prove every i in 0..at {
       if share.is_at_most(largest_share, used) {
         share.is_at_most(share_of(ports, errors, i), used)

@@ -87,10 +87,7 @@ pub proof fn ranks_are_ordered(a: Score?, b: Score?, c: Score?, goal: Goal) {
 
   if goal is :fit(_) and a is some(first) and b is some(second) and c is some(third) {
     (x, y, z) = (first.largest_share, second.largest_share, third.largest_share)
-    share.order_is_total(y, z)
     share.order_is_transitive(x, y, z)
-    share.order_is_transitive(z, x, y)
-    share.order_is_transitive(y, z, x)
   }
 }
 
@@ -139,6 +136,7 @@ pub fn best_clock(ports: [SerialPort], clocks: [Frequency], record: Score?) -> W
       not outranks(Score.of(ports, clocks[i]), best, :smallest_error)
     }
 
+    // Of clocks that tie, the winner is the first.
     invariant if winner is some(found) {
       outranks(found.score, record, :smallest_error) and every i in 0..found.at {
         outranks(found.score, Score.of(ports, clocks[i]), :smallest_error)

@@ -77,6 +77,7 @@ pub fn choose(tree: Tree, goal: Goal, batch_size: BatchSize = 4096) -> Choice {
       best.worst_error.numerator > 0 and position < settings.size and factors == settings[position]
     }
 
+    // The tally is that of the settings so far.
     invariant is_tallied(tree, goal, 0, examined, total)
     decreases settings.size - examined
 
@@ -98,7 +99,6 @@ pub fn choose(tree: Tree, goal: Goal, batch_size: BatchSize = 4096) -> Choice {
       // The record is the best so far, so it's at least as good as the one that this batch had.
       invariant leads(tree, goal, examined, record, position)
         and not outranks(earlier, record, goal)
-      invariant is_tallied(tree, goal, 0, examined, total)
 
       proof merge(tree, goal, examined, earlier, record, position, batch)
       end = Size.of(examined + batch.size) else too_many_settings(tree)

@@ -41,8 +41,9 @@ pub fn join(take first: Tally?, take second: Tally?) -> Tally? {
   for at, other in more.ports {
     invariant total.ports.size == before.ports.size
       and total.all_pass == before.all_pass + more.all_pass
+
+    // Each port so far has the sum of its two counts, and the smaller of its two errors.
     invariant every i in 0..at { is_port_join(before.ports[i], more.ports[i], total.ports[i]) }
-    invariant every i in at..total.ports.size { total.ports[i] == before.ports[i] }
 
     edit part = total.ports[at]
     part.passes += other.passes
@@ -118,8 +119,6 @@ pub proof fn join_is_right(
     if is_join(first, second, total) { is_right(ports, front + back, total) }
   }
 
-  counts_fit(ports, front, first)
-  counts_fit(ports, back, second)
   prove every total: Tally? {
     if is_join(first, second, total) { is_right(ports, front + back, total) }
   } by {

@@ -43,9 +43,6 @@ proof fn no_fit_means_not_kept(tree: Tree, kept: Set<Size>) {
   if every clock in setting.clocks(tree) { not is_usable(tree.ports, clock) } {
     prove every factors: List<Factor> { has_no_plan(tree, factors) } by {
       setting.all_are_listed(tree, factors)
-      if setting.all(tree).find(factors) is some(at) {
-        prove not is_usable(tree.ports, setting.clocks(tree)[at])
-      }
     }
   }
 }
@@ -83,7 +80,6 @@ proof fn first_best_is_best_fit(tree: Tree, kept: Set<Size>, position: Int, foun
   fit.score_is_right(tree.ports, kept, clock)
   prove ours == errors_at(tree.ports, clock)
   plan.flags_are_right(tree, found)
-  prove every at, part in found.ports { part.is_flagged == fit.is_flagged(tree.ports, ours, at) }
   prove every factors: List<Factor> { fits_no_better(tree, kept, factors, found) } by {
     setting.all_are_listed(tree, factors)
     if setting.all(tree).find(factors) is some(at) {
@@ -92,7 +88,6 @@ proof fn first_best_is_best_fit(tree: Tree, kept: Set<Size>, position: Int, foun
   }
 
   if any part in found.ports { part.is_flagged } {
-    prove fit.flagged_count(tree.ports, ours) > 0
     prove every factors: List<Factor> { flags_some_port(tree, factors) } by {
       rival_flags_too(tree, kept, factors, found)
     }
@@ -133,7 +128,6 @@ proof fn rival_flags_too(tree: Tree, kept: Set<Size>, factors: [Factor], found: 
     if is_usable(tree.ports, clock)
         and every at in 0..tree.ports.size { not fit.is_flagged(tree.ports, theirs, at) } {
       prove fit.flagged_count(tree.ports, theirs) == 0
-      prove fit.is_better(tree.ports, theirs, found.ports.map(part => part.error))
     }
   }
 }

@@ -39,9 +39,7 @@ pub proof fn scores_are_in_order(
   claim outranks(first, second, :fit(kept)) == is_better(ports, a, b)
 
   largest_decides(ports, a, b, first.largest_share, second.largest_share)
-  largest_decides(ports, b, a, second.largest_share, first.largest_share)
   worst_decides(a, b, first.worst_error, second.worst_error)
-  share.order_is_total(first.largest_share, second.largest_share)
 }
 
 proof fn largest_decides(
@@ -58,31 +56,10 @@ proof fn largest_decides(
     prove every at in 0..ports.size { share.is_at_most(share_of(ports, b, at), of_a) } by {
       share.order_is_transitive(share_of(ports, b, at), of_b, of_a)
     }
-
-    if of_a == share.zero {
-      prove every at in 0..ports.size {
-        share.is_at_most(share_of(ports, b, at), share_of(ports, a, 0))
-      }
-    }
-  } else {
-    prove every at in 0..ports.size { not share.is_at_most(of_b, share_of(ports, a, at)) } by {
-      share.order_is_transitive(of_b, share_of(ports, a, at), of_a)
-    }
-
-    prove of_b != share.zero
   }
 }
 
 proof fn worst_decides(a: [Fraction], b: [Fraction], of_a: Fraction, of_b: Fraction) {
   require a.size > 0, is_worst(a, of_a), is_worst(b, of_b)
   claim has_smaller_errors(a, b) == not fraction.is_at_most(of_b, of_a)
-
-  if fraction.is_at_most(of_b, of_a) {
-    prove every error in b { fraction.is_at_most(error, of_a) }
-    if of_a.numerator == 0 {
-      prove every error in b { fraction.is_at_most(error, a[0]) }
-    }
-  } else {
-    prove every error in a { not fraction.is_at_most(of_b, error) }
-  }
 }

@@ -16,12 +16,6 @@ proof fn same_scores(tree: Tree, goal: Goal, narrowed: Tree) {
   } by {
     setting.all_are_listed(tree, setting.all(tree)[at])
   }
-
-  prove every at in 0..setting.all(tree).size {
-    search.score_at(narrowed, goal, at) == search.score_at(tree, goal, at)
-  } by {
-    setting.all_are_listed(tree, setting.all(tree)[at])
-  }
 }
 
 // No port of a plan is further off than the worst error of its setting's score.

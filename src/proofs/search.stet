@@ -66,20 +66,13 @@ proof fn merge(
     leads(tree, goal, first + batch.size, record, at)
   }
 
+  // What outranks the record outranks every setting that the record leads.
   best = if batch.winner is some(winner) { winner.score } else { earlier }
   if outranks(best, record, goal) {
     score.ranks_are_ordered(best, record, earlier, goal)
     prove every i in 0..first {
       outranks(best, score_at(tree, goal, i), goal)
         and not outranks(score_at(tree, goal, i), best, goal)
-    } by {
-      score.ranks_are_ordered(best, record, score_at(tree, goal, i), goal)
-    }
-  } else {
-    prove every i in first..first + batch.size {
-      not outranks(score_at(tree, goal, i), record, goal)
-    } by {
-      score.ranks_are_ordered(score_at(tree, goal, i), record, best, goal)
     }
   }
 }
@@ -100,7 +93,6 @@ proof fn join_tallies(
 
   if goal is :fit(_) {
     clocks = setting.clocks(tree)
-    prove clocks[0..end] == clocks[0..middle] + clocks[middle..end]
     tally.join_is_right(tree.ports, clocks[0..middle], clocks[middle..end], first, second)
   }
 }
@@ -113,6 +105,4 @@ proof fn tally_shows_usable(tree: Tree, goal: Goal, total: Tally?) {
   claim if goal is :fit(_) and total is none {
     every at in 0..setting.all(tree).size { score_at(tree, goal, at) is none }
   }
-
-  prove setting.clocks(tree)[0..setting.all(tree).size] == setting.clocks(tree)
 }

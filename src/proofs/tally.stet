@@ -29,15 +29,6 @@ spec fn is_port_join(a: PortTally, b: PortTally, total: PortTally) -> Bool {
       }
 }
 
-proof fn counts_fit(ports: [SerialPort], clocks: [Frequency], tally: Tally?) {
-  require is_right(ports, clocks, tally)
-  claim if tally is some(total) {
-    total.ports.size == ports.size
-      and total.all_pass <= clocks.size
-      and every part in total.ports { part.passes <= clocks.size }
-  }
-}
-
 proof fn joined(
   ports: [SerialPort],
   front: [Frequency],
@@ -51,7 +42,6 @@ proof fn joined(
 
   if both is some(total) {
     prove if first is none { front.count(clock => all_pass(ports, clock)) == 0 }
-    prove if second is none { back.count(clock => all_pass(ports, clock)) == 0 }
     prove every at, part in total.ports { is_right_port(ports, ports[at], front + back, part) } by {
       if first is some(a) and second is some(b) {
         port_joined(ports, ports[at], front, back, a.ports[at], b.ports[at], part)
