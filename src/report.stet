@@ -15,6 +15,7 @@ const hertz_places = 3
 const ppm_places = 6
 
 const percent_places = 2
+const used_column = 6  // just before the verdict
 
 pub fn text(tree: Tree, goal: Goal, solution: Solution) -> Text {
   // The report says that the plan is the best, so no other may be printed.
@@ -61,17 +62,15 @@ fn registers_table(tree: Tree, plan: Plan) -> Text {
 fn rates_table(tree: Tree, plan: Plan, shows_used: Bool) -> Text {
   require plan.ports.size == tree.ports.size
 
-  var heading: List<Text> = ["port", "wanted", "rate", "exactly", "error (ppm)", "tolerance"]
-  var alignments: List<unicode.Align> = [:left, :right, :right, :left, :right, :right]
+  var rows: List<List<Text>> = [
+    ["port", "wanted", "rate", "exactly", "error (ppm)", "tolerance", "verdict"],
+  ]
+  var alignments: List<unicode.Align> = [:left, :right, :right, :left, :right, :right, :left]
   if shows_used {
-    heading.push("used")
-    alignments.push(:right)
+    rows[0].insert(used_column, "used")
+    alignments.insert(used_column, :right)
   }
 
-  heading.push("verdict")
-  alignments.push(:left)
-
-  var rows: List<List<Text>> = [heading]
   for at, part in plan.ports { rows.push(rate_row(tree.ports[at], part, shows_used)) }
   unicode.format_table(rows, alignments)
 }
@@ -87,9 +86,9 @@ fn rate_row(serial: SerialPort, part: PortPlan, shows_used: Bool) -> List<Text> 
     rate.exact(),
     "{sign}{ppm(part.error)}",
     decimal(Integer.from_int(serial.tolerance), ppm_places).without_trailing_zeros(),
+    if part.is_flagged { "OUT OF TOLERANCE" } else { "ok" },
   ]
-  if shows_used { row.push(used(serial, part.error)) }
-  row.push(if part.is_flagged { "OUT OF TOLERANCE" } else { "ok" })
+  if shows_used { row.insert(used_column, used(serial, part.error)) }
   row
 }
 
