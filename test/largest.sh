@@ -7,7 +7,7 @@ expect_line() {
 }
 
 # Tens of millions of shared settings.
-"$PROGRAM" > out <<'END'
+cat > tree <<'END'
 crystal 25MHz
 divide prediv bits=8 output=100kHz..25MHz
 multiply pll bits=14 output=400MHz..1.6GHz
@@ -17,10 +17,13 @@ port b rate=74881.3 oversample=16 bits=8/16 tolerance=50ppm
 port c rate=31253 oversample=16 bits=8/16 tolerance=1%
 port d rate=10417.007 oversample=8 bits=8/16 tolerance=100ppm
 END
+"$PROGRAM" tree > out
 expect_line 'The worst error is 0.004259 ppm, the smallest from 64,770,150 shared settings'
+"$PROGRAM" --fit tree > out
+expect_line 'All ports pass together in 64,417,990 of 64,770,150 shared settings'
 
 # The highest frequencies, the largest divisor and the widest registers, all at once.
-"$PROGRAM" > out <<'END'
+cat > tree <<'END'
 crystal 49999999999.999
 divide a bits=32 offset=1 factors=4294967290..4294967296 output=0..50GHz
 multiply b bits=32 offset=1 factors=4294967280..4294967296 output=0..50GHz
@@ -29,10 +32,15 @@ multiply d bits=16 offset=1 factors=65520..65536 output=0..50GHz
 port x rate=31415926535.897 tolerance=1ppm bits=32/32
 port y rate=2718281828.459 oversample=7 tolerance=1ppm bits=32/32
 END
+"$PROGRAM" tree > out
 # These answers were worked out separately, with Python's fractions.
 expect_line 'the smallest from 9,604 shared settings'
 expect_line '^x  *M=2266472389 N=3606817519 '
 expect_line '^y  *M=1501279816 N=3944507029 '
+sed '/^port y/s/1ppm/0.000002ppm/' tree | "$PROGRAM" --keep y > out
+expect_line 'All ports pass together in 9,604 of 9,604 shared settings'
+expect_line '^x  *M=2390039677 N=3803401946 '
+expect_line '^y  *M=1306480204 N=3432632405 '
 
 # Dividers with 2^48 settings between them, of which the multiplier can use few.
 "$PROGRAM" > out <<'END'
@@ -51,9 +59,15 @@ awk 'BEGIN {
   for (i = 0; i < 100000; i++) print "multiply s" i " bits=1 output=0..1GHz"
   print "multiply pll bits=6 output=0..2GHz"
   for (i = 0; i < 100000; i++) print "port p" i " rate=" 100000 + i " bits=16/24 tolerance=1ppm"
-}' | "$PROGRAM" > out
+}' > tree
+"$PROGRAM" tree > out
 expect_line 'the smallest from 63 shared settings'
 [ "$(grep -c ' ok$' out)" = 100000 ]
+
+# Ten thousand of those ports are kept.
+"$PROGRAM" $(awk 'BEGIN { for (i = 0; i < 10000; i++) print "--keep=p" i }') tree > out
+expect_line 'All ports pass together in [0-9]* of 63 shared settings'
+[ "$(grep -c '%  ok$' out)" = 100000 ]
 
 # As many stages, of which one can't stay within its limits.
 code=0
