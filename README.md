@@ -1,6 +1,6 @@
 # clockplan
 
-Picks the multiplier and divider settings of a clock tree, so that several serial ports on one crystal each come close to their wanted rates. It walks every allowed setting of the shared chain, finds each port's best fractional divider by continued fractions, and prints the plan with the smallest worst error. All the arithmetic is exact.
+Picks the multiplier and divider settings of a clock tree, so that several serial ports on one crystal each come close to their wanted rates. It walks every allowed setting of the shared chain, finds each port's best fractional divider by continued fractions, and prints the plan with the smallest worst error, or with `--fit` the one that best fits their tolerances. All the arithmetic is exact.
 
     stet build
     tmp/main examples/bench.txt
@@ -42,15 +42,66 @@ and prints:
 
 The `exactly` columns are in lowest terms. The decimals beside them are rounded to the nearest, and errors are rounded away from zero, so a flagged port never looks as if it's within its tolerance.
 
-The worst error is measured in parts per million, whatever the tolerances are. So where they differ, **the plan may flag a strict port that another setting would have passed.** Exit code 1 doesn't mean that no setting satisfies every port. To try another, narrow a stage's `factors`.
+The worst error is measured in parts per million, whatever the tolerances are. So where they differ, **the plan may flag a strict port that another setting would have passed.** Exit code 1 then doesn't mean that no setting satisfies every port. To find one that does, use [`--fit`](#planning-for-tolerances).
 
 | Exit code | Meaning |
 |-|-|
 | 0 | Every port is within its tolerance |
 | 1 | The plan was printed, and some port is flagged |
 | 2 | The command line or the description is wrong, or can't be read |
-| 3 | No plan keeps every frequency within its limits |
+| 3 | No plan keeps every frequency within its limits, or none passes every port named by `--keep` |
 | 4 | The output couldn't be written |
+
+## Planning for tolerances
+`--fit` examines the same shared settings, and gives each port the same best divider, but chooses differently. A setting is *usable* if every port has an allowed divider, and a port *passes* if it isn't flagged. A port's *share* is the size of its error divided by its tolerance. An exact rate's share is 0, and any other is infinite if the tolerance is 0. Infinite shares are equal. The plan is the usable setting with:
+
+1. the fewest flagged ports, then
+2. the smallest largest share, over all ports, then
+3. the smallest worst error, then
+4. the lowest register values, first stage first.
+
+So with `--fit`, exit code 1 means that no setting passes every port. That's so in examples/rivals.txt:
+
+    # No setting of this PLL passes all four ports.
+    crystal 12MHz
+
+    multiply pll bits=4 factors=2..12 output=16MHz..100MHz
+
+    port link    rate=100000  oversample=16 bits=1/16 tolerance=0.1%
+    port camera  rate=1500000 oversample=16 bits=1/16 tolerance=1%
+    port modem   rate=921600  oversample=16 bits=1/16 tolerance=2%
+    port sensor  rate=74880   oversample=16 bits=1/16 tolerance=50ppm
+
+After its table of registers, `tmp/main --fit examples/rivals.txt` prints:
+
+    port     wanted         rate  exactly    error (ppm)  tolerance      used  verdict
+    link     100000   100000.000  100000        0.000000       1000     0.00%  ok
+    camera  1500000  1500000.000  1500000       0.000000      10000     0.00%  ok
+    modem    921600   900000.000  900000   -23437.500000      20000   117.19%  OUT OF TOLERANCE
+    sensor    74880    75000.000  75000     +1602.564103         50  3205.13%  OUT OF TOLERANCE
+
+    All ports pass together in 0 of 7 shared settings.
+    2 ports are outside their tolerances.
+    modem passes in 1 of 7 shared settings, and its smallest error is 17252.604167 ppm.
+    sensor passes in 0 of 7 shared settings, and its smallest error is 1602.564103 ppm.
+
+`used` is the share as a percentage, rounded up, so it's above 100.00%, or `inf`, exactly when the port is flagged. The total is every setting examined. The other counts, and a port's smallest error, are over all the usable ones. If every rate is exact, the search stops there and says so, as it does without `--fit`.
+
+Here the sensor is hopeless, but the modem only loses to the others. `--keep NAME` names a port that has to pass. It implies `--fit`, and may be repeated. `tmp/main --keep modem examples/rivals.txt` gives up two other ports for it:
+
+    port     wanted         rate  exactly        error (ppm)  tolerance      used  verdict
+    link     100000    98684.211  1875000/19   -13157.894737       1000  1315.79%  OUT OF TOLERANCE
+    camera  1500000  1250000.000  1250000     -166666.666667      10000  1666.67%  OUT OF TOLERANCE
+    modem    921600   937500.000  937500       +17252.604167      20000    86.27%  ok
+    sensor    74880    75000.000  75000         +1602.564103         50  3205.13%  OUT OF TOLERANCE
+
+    All ports pass together in 0 of 7 shared settings.
+    3 ports are outside their tolerances.
+    link passes in 4 of 7 shared settings, and its smallest error is 0.000000 ppm.
+    camera passes in 4 of 7 shared settings, and its smallest error is 0.000000 ppm.
+    sensor passes in 0 of 7 shared settings, and its smallest error is 1602.564103 ppm.
+
+The counts still include the settings that `--keep` rules out. A name that isn't a port's exits with 2. Ports that can't pass together, like `--keep link --keep modem`, exit with 3, and no plan is printed.
 
 ## Describing a tree
 The `crystal` comes first, then any number of stages in the order that the clock passes through them, and then the ports, which all share the last stage's output. Each stage and port has a name of its own, which can't be `crystal`. `#` begins a comment.
@@ -87,6 +138,8 @@ The arithmetic has a fixed width, so a description is refused if it goes past th
 ## Speed
 On four cores the example takes 6 ms, 65 million shared settings take 2.5 s, and a billion take 37 s. The search stops early only for a plan with no error at all, so if it takes too long, narrow a stage's `factors` or `output`.
 
+`--fit` and `--keep` find every port's divider at every setting, for their counts, so their time grows with the number of ports. With four ports, a long search takes about six times as long. On four faster cores than those above, the example took 8 ms with `--fit` and 4 ms without, 65 million settings took 7 s and 1.2 s, and a billion took 112 s and 19 s.
+
 Factors that are too large or too small for a later stage's limits are skipped, however wide their register is. Those that only fall between a later stage's steps, or miss by less than 0.001 Hz, are still tried, at about 40 million a second, and aren't counted as settings. So where an `output` is a single value or close to it, it's the earlier stages that have to be narrowed.
 
 ## What's proved, and what's tested
@@ -94,18 +147,21 @@ The proofs begin with the tree that was read from the description, and end with 
 
 Proved, for every tree within the bounds above:
 - Every value in the plan fits its register, and every stage's and port's output is within its limits.
-- No other allowed values of the registers, shared or a port's, give a smaller worst error than the plan. No other allowed divider brings a port closer from the plan's clock.
-- A plan is found whenever one exists. If the stages can't all stay within their limits, the one that's blamed is the first that can't.
+- No other allowed divider brings a port closer from the plan's clock.
+- Without `--fit` or `--keep`, no other allowed values of the registers, shared or a port's, give a smaller worst error than the plan. Of settings with the same worst error, it has the fewest flagged ports, and then the lowest register values.
+- With either option, no kept port is flagged, and no usable setting that passes the kept ports comes before the plan in the order above. A port is only flagged if no allowed values of the registers, shared or a port's, pass every port. Finding which ports `--keep` names is only tested.
+- The counts of settings that pass, and each port's smallest error, are right, over all the usable settings.
+- A plan is found whenever one exists that passes the kept ports. The tolerances are only blamed if some setting is usable, and the limits only if none is. If the stages can't all stay within their limits, the one that's blamed is the first that can't.
 - The plan's frequencies and errors are the ones that its register values give, and a port is flagged exactly when its exact error is above its tolerance.
-- The search examines and counts every allowed setting once, unless it stops at the first with no error at all. Of settings with the same worst error, it picks the one with the fewest flagged ports, and then the lowest register values.
+- The search examines and counts every allowed setting once, unless it stops at the first with no error at all.
 - The search and the planning always end, and can't overflow or crash, unless they run out of memory, or the tree has over 2^56 settings, which would take decades to examine.
 - Nothing overflows or goes out of range in this program's own code for reading and printing either. That leaves out the libraries that it calls there.
-- The report is only ever given such a plan. Its functions for rounding give the nearest 0.001 Hz, and round an error up by less than 0.000001 ppm, to a number that's above a port's tolerance exactly when it's flagged. The plan's worst error is the largest of its ports'.
+- The report is only ever given such a plan. Its functions for rounding give the nearest 0.001 Hz, and round an error up by less than 0.000001 ppm, to a number that's above a port's tolerance exactly when it's flagged. They round a share up by less than 0.01%, to a number that's above 100%, or infinite, exactly when the port is flagged. The plan's worst error is the largest of its ports'.
 
 Checked on every run: that the report never divides by zero. It reduces fractions by a library's greatest common divisor, which isn't proved.
 
 Only tested, on drawn trees that are either small or have numbers of every size up to the bounds:
 - Reading the description: widths, offsets, factors, units, limits and defaults. Each tree is written out in a random style, and has to be read back the same. Names are drawn too, to see that no two rows are printed under the same one. So are ranges in every pair of units, to see which are refused, and that a unit that's written once never loosens a limit. Line endings are drawn, to see that they change neither the tree nor a mistake's line number. Other refusals are tested by examples, which include each bound and one step past it.
-- Printing: that each number is in its place with the right digits, the lowest terms of the `exactly` columns, the two closing lines, the message when there's no plan, and exit codes 0, 1 and 3. The whole command is run on each tree's text, and every word is compared with a slow model in big integers. The columns' alignment, and exit codes 2 and 4, are tested by examples.
+- Printing: that each number is in its place with the right digits, the lowest terms of the `exactly` columns, the closing lines, the message when there's no plan, and exit codes 0, 1 and 3. The whole command is run on each tree's text, with neither option, with `--fit` and with drawn ports to keep, and every word is compared with a slow model in big integers. The columns' alignment, other spellings of a kept name, and exit codes 2 and 4, are tested by examples.
 - That the search is quick when a 32-bit stage is only held in by a later stage's limits. The proofs say that it ends, and not how soon.
 - That of two dividers with the same error a port gets the slower, and that M and N are in lowest terms.
