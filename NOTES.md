@@ -7,7 +7,7 @@
 4. Without `--fit` or `--keep`, no shared setting that was examined has a smaller worst error than the plan that I'm given.
 5. A port outside its tolerance is always flagged, by however little it misses, and one inside it never is.
 6. The rates and errors that I read are the ones that the printed register values give.
-7. Any description within README.md's bounds gets a plan if it has one, and never overflows.
+7. Any description within README.md's bounds gets a plan if it has one, and never overflows. With `--keep`, only one that passes the kept ports is a plan.
 8. A limit is never taken as looser than I meant because I wrote its unit only once.
 9. A description gets the same answer, with the same line numbers, whether its lines end in LF, CR LF or CR.
 10. With `--fit` or `--keep`, no setting that I could have used beats my plan: by fewer flagged ports, then a smaller largest share of a tolerance, then a smaller worst error, then lower register values. So exit code 1 means that no setting passes every port.
