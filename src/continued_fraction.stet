@@ -1,11 +1,15 @@
 // Finds the ratios nearest to a target that a pair of registers can hold.
 import ./fraction { Fraction }
 
-// What a fractional divider's two registers hold.
-pub data Ratio { numerator: u32, denominator: u32 } where denominator > 0
+// The most that a register can stand for: all of its 32 bits, and an offset of 1.
+pub const max_term = 1 << 32
+pub type Term = Int where 0 <= it <= max_term
+
+// What a fractional divider's two registers stand for.
+pub data Ratio { numerator: Term, denominator: Term } where denominator > 0
 
 // The largest numerator and denominator that the registers have room for.
-pub data Capacity { numerator: u32, denominator: u32 } where numerator > 0, denominator > 0
+pub data Capacity { numerator: Term, denominator: Term } where numerator > 0, denominator > 0
 
 // A divider can't raise a frequency, so it never aims above 1.
 pub type Target = Fraction where it.numerator <= it.denominator
@@ -81,13 +85,18 @@ inline fn End.approach(edit self, other: End, capacity: Capacity) -> Bool {
     or @ratio.numerator + other.ratio.numerator > capacity.numerator
     or @ratio.denominator + other.ratio.denominator > capacity.denominator
 
-  // A term that isn't a u32 overfills any register. The rest need only 64-bit products.
-  if u32.of(@gap / other.gap) is some(term) {
-    numerator = @ratio.numerator + u64(term) * other.ratio.numerator
-    denominator = @ratio.denominator + u64(term) * other.ratio.denominator
-    if numerator <= capacity.numerator and denominator <= capacity.denominator {
-      @ratio = Ratio { numerator: u32(numerator), denominator: u32(denominator) }
-      @gap -= term * other.gap
+  // A quotient that isn't a u32 overfills any register. The rest need only 64-bit products.
+  if u32.of(@gap / other.gap) is some(times) {
+    more_numerator = u64(times) * u64(other.ratio.numerator)
+    more_denominator = u64(times) * u64(other.ratio.denominator)
+    if more_numerator <= u64(capacity.numerator - @ratio.numerator)
+        and more_denominator <= u64(capacity.denominator - @ratio.denominator) {
+      @ratio = Ratio {
+        numerator: @ratio.numerator + Int(more_numerator),
+        denominator: @ratio.denominator + Int(more_denominator),
+      }
+
+      @gap -= times * other.gap
       return true
     }
   }
@@ -103,7 +112,7 @@ inline fn End.approach(edit self, other: End, capacity: Capacity) -> Bool {
 }
 
 // Returns how many times the terms of `step` can be added to those of `start`.
-fn Capacity.room(self, start: Ratio, step: Ratio) -> u32 {
+fn Capacity.room(self, start: Ratio, step: Ratio) -> Term {
   require @holds(start)
   claim start.numerator + (result + 1) * step.numerator > @numerator
     or start.denominator + (result + 1) * step.denominator > @denominator

@@ -1,7 +1,7 @@
 // Exact frequencies, and the limits on them.
 
 // These two bounds keep a frequency's numerator below 2^94. So it's still a `fraction.Magnitude`
-// after it's multiplied by a register of 32 bits.
+// after it's multiplied by a port's M, which is at most 2^32.
 pub const max_millihertz = 50_000_000_000_000  // 50 GHz
 pub const max_divisor = 1 << 48
 

@@ -8,7 +8,7 @@ fn port_at(baud: Int, bits: Int, limits: Limits = frequency.no_limits) -> Serial
   SerialPort { name: "a", rate: baud * 1000, oversample: 1, tolerance: 0, capacity, limits }
 }
 
-fn registers(serial: SerialPort, clock: Frequency) -> (u32, u32)? {
+fn registers(serial: SerialPort, clock: Frequency) -> (Int, Int)? {
   ratio = (try serial.tune(clock)).ratio
   (ratio.numerator, ratio.denominator)
 }
