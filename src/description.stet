@@ -2,10 +2,9 @@
 must only panic explicitly
 
 import unicode
-import ./continued_fraction { Capacity }
 import ./frequency { Limits, Millihertz }
 import ./quantity
-import ./serial { Oversample, SerialPort, Tolerance }
+import ./serial { Oversample, Registers, SerialPort, Tolerance }
 import ./stage { Bits, Factors, Operation, Stage }
 import ./tree { Tree }
 
@@ -157,7 +156,7 @@ fn read_port(fields: Fields) -> SerialPort {
     rate,
     oversample,
     tolerance: read_tolerance(fields.required("tolerance")),
-    capacity: read_capacity(fields.required("bits")),
+    largest: read_largest(fields.required("bits")),
     limits: if fields.values.get("output") is some(text) {
       read_limits(text)
     } else {
@@ -221,10 +220,10 @@ fn read_tolerance(text: Str) -> Tolerance {
   fail problem("tolerance={text}: expected up to 100%, in steps of 0.000001ppm, as in 50ppm or 2%")
 }
 
-fn read_capacity(text: Str) -> Capacity {
+fn read_largest(text: Str) -> Registers {
   (numerator, some(denominator)) = text.cut('/')
     else fail problem("bits={text}: expected the numerator's and the denominator's, as in 8/16")
-  Capacity {
+  Registers {
     numerator: u32((1 << read_bits(numerator)) - 1),
     denominator: u32((1 << read_bits(denominator)) - 1),
   }

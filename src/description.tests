@@ -39,7 +39,7 @@ test "every field is read, and those left out have their defaults" {
         rate: 115_200_000,
         oversample: 16,
         tolerance: 50_000_000,
-        capacity: Capacity { numerator: 255, denominator: 65_535 },
+        largest: Registers { numerator: 255, denominator: 65_535 },
         limits: Limits { low: 1_000_000_000, high: 2_000_000_000 },
       },
       SerialPort {
@@ -47,7 +47,7 @@ test "every field is read, and those left out have their defaults" {
         rate: 45_450,
         oversample: 1,
         tolerance: 20_000_000_000,
-        capacity: Capacity { numerator: 1, denominator: u32.max_value() },
+        largest: Registers { numerator: 1, denominator: u32.max_value() },
         limits: frequency.no_limits,
       },
     ],

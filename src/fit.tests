@@ -1,4 +1,4 @@
-import ./continued_fraction { Capacity }
+import ./serial { Registers }
 
 // Its divider is 1/1 to 1/`slowest`.
 fn port_at(rate: Int, percent: Int, slowest: u32 = 1) -> SerialPort {
@@ -7,7 +7,7 @@ fn port_at(rate: Int, percent: Int, slowest: u32 = 1) -> SerialPort {
     rate,
     oversample: 1,
     tolerance: percent * (serial.parts_per_whole / 100),
-    capacity: Capacity { numerator: 1, denominator: slowest },
+    largest: Registers { numerator: 1, denominator: slowest },
     limits: frequency.no_limits,
   }
 }

@@ -28,7 +28,7 @@ pub data Divider { numerator: Int, denominator: Int, error: Exact }
 
 // Of two with the same error it's the slower, in lowest terms.
 pub fn best_divider(serial: SerialPort, clock: Exact) -> Divider? {
-  is_small = serial.capacity.denominator <= 15
+  is_small = serial.largest.denominator <= 15
   ratios = if is_small { every_ratio(serial) } else { nearest_ratios(serial, clock) }
   best_among(serial, clock, ratios)
 }
@@ -53,11 +53,14 @@ pub fn best_among(serial: SerialPort, clock: Exact, ratios: [(Int, Int)]) -> Div
   best
 }
 
+// Writes every value to each register.
 pub fn every_ratio(serial: SerialPort) -> List<(Int, Int)> {
   var ratios = List<(Int, Int)>()
-  for denominator in 1..=Int(serial.capacity.denominator) {
-    for numerator in 1..=min(denominator, Int(serial.capacity.numerator)) {
-      ratios.push((numerator, denominator))
+  for lower in 0..=Int(serial.largest.denominator) {
+    for upper in 0..=Int(serial.largest.numerator) {
+      (m, n) = (upper + serial.offsets.numerator, lower + serial.offsets.denominator)
+      if m > n { break }
+      if m > 0 { ratios.push((m, n)) }
     }
   }
 
@@ -76,7 +79,8 @@ pub fn nearest_ratios(serial: SerialPort, clock: Exact) -> List<(Int, Int)> {
       while stride > 0 {
         m = ends[side].0 + stride * ends[1 - side].0
         n = ends[side].1 + stride * ends[1 - side].1
-        fits = m <= serial.capacity.numerator and n <= serial.capacity.denominator
+        fits = m - serial.offsets.numerator <= serial.largest.numerator
+          and n - serial.offsets.denominator <= serial.largest.denominator
         if fits and clock.times(m, n).compare(aim) != too_far {
           ends[side] = (m, n)
           has_moved = true

@@ -2,7 +2,7 @@
 import ./continued_fraction { Ratio }
 import ./fraction { Fraction }
 import ./frequency { Frequency }
-import ./serial { SerialPort }
+import ./serial { Registers, SerialPort }
 import ./setting
 import ./stage { Factor, Stage }
 import ./tree { Tree }
@@ -10,6 +10,7 @@ import ./tree { Tree }
 pub data StagePlan { register: Int, factor: Factor, output: Frequency }
 
 pub data PortPlan {
+  registers: Registers,
   ratio: Ratio,
   output: Fraction,  // of the divider, in millihertz
   error: Fraction,   // its size, as a fraction of the wanted rate
@@ -89,6 +90,7 @@ fn PortPlan.of(part: SerialPort, clock: Frequency) -> PortPlan? {
   }
 
   PortPlan {
+    registers: part.registers(tuning.ratio),
     ratio: tuning.ratio,
     output,
     error: tuning.error,
@@ -141,14 +143,19 @@ spec fn is_safe_stage(part: Stage, input: Frequency, plan: StagePlan) -> Bool {
     and frequency.is_within(part.limits, plan.output.numerator, plan.output.divisor)
 }
 
-// The divider is allowed, and no allowed one is better. The output and the error are the ones that
-// it gives, and the port is flagged exactly if that error is above its tolerance.
+// The values fit their registers, and adding the offsets to them gives the divider. It's allowed,
+// and no allowed one is better. The output and the error are the ones that it gives, and the port
+// is flagged exactly if that error is above its tolerance.
 spec fn is_right_port(part: SerialPort, clock: Frequency, plan: PortPlan) -> Bool {
   opaque
   actual = clock.numerator * plan.ratio.numerator
   wanted = part.rate * part.oversample * clock.divisor * plan.ratio.denominator
   miss = max(actual - wanted, wanted - actual)
-  part.allows(clock, plan.ratio)
+  0 <= plan.registers.numerator <= part.largest.numerator
+    and 0 <= plan.registers.denominator <= part.largest.denominator
+    and plan.registers.numerator + part.offsets.numerator == plan.ratio.numerator
+    and plan.registers.denominator + part.offsets.denominator == plan.ratio.denominator
+    and part.allows(clock, plan.ratio)
     and every other: Ratio {
       if part.allows(clock, other) { fraction.is_at_most(plan.error, part.error(clock, other)) }
     }

@@ -51,9 +51,10 @@ fn registers_table(tree: Tree, plan: Plan) -> Text {
   }
 
   for at, part in plan.ports {
-    (m, n) = (part.ratio.numerator, part.ratio.denominator)
+    registers = "M={part.registers.numerator} N={part.registers.denominator}"
+    effect = "x {part.ratio.numerator}/{part.ratio.denominator}"
     output = hertz(part.output.numerator, part.output.denominator)
-    rows.push([tree.ports[at].name, "M={m} N={n}", "x {m}/{n}", output.rounded(), output.exact()])
+    rows.push([tree.ports[at].name, registers, effect, output.rounded(), output.exact()])
   }
 
   unicode.format_table(rows, [:left, :left, :left, :right, :left])

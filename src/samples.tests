@@ -1,9 +1,8 @@
 // Trees for generated tests.
 import random
-import ./continued_fraction { Capacity }
 import ./frequency { Frequency, Limits, max_divisor, max_millihertz }
 import ./model
-import ./serial { SerialPort }
+import ./serial { Registers, SerialPort }
 import ./stage { Factors, Operation, Stage }
 import ./tree { Tree }
 
@@ -47,7 +46,7 @@ fn small_port(edit rng: random.Rng, name: Str, unit: Int) -> SerialPort {
     rate: (1 + rng.below(20)) * unit,
     oversample: 1 + rng.below(2),
     tolerance: rng.below(20) * (serial.parts_per_whole / 100),
-    capacity: Capacity {
+    largest: Registers {
       numerator: u32((2 << rng.below(3)) - 1),
       denominator: u32((2 << rng.below(3)) - 1),
     },
@@ -131,7 +130,7 @@ fn wide_port(edit rng: random.Rng, name: Str, clock: Frequency) -> SerialPort {
     rate: wanted / oversample,
     oversample,
     tolerance: up_to(edit rng, serial.parts_per_whole + 1) - 1,
-    capacity: Capacity {
+    largest: Registers {
       numerator: u32((1 << up_to(edit rng, 32)) - 1),
       denominator: u32((1 << up_to(edit rng, 32)) - 1),
     },
@@ -230,6 +229,6 @@ test "wide trees reach the bounds, and most of them have a plan" {
   expect settings.any(setting => setting.clock.bottom.to_int() == max_divisor)
   expect settings.any(setting => setting.clock.top.magnitude.bit_length() == 94)
   expect trees.any(sample => sample.stages.any(part => part.factors.last > 1 << 32))
-  expect trees.any(sample => sample.ports.any(part => part.capacity.numerator == u32.max_value()))
+  expect trees.any(sample => sample.ports.any(part => part.largest.numerator == u32.max_value()))
   expect trees.first_items(40).count(sample => model.best_outcome(sample) is not none) > 20
 }

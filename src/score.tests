@@ -1,4 +1,4 @@
-import ./continued_fraction { Capacity }
+import ./serial { Registers }
 
 // Its divider can only be 1/1, so its rate is the clock's.
 fn direct_port(rate: Int, percent: Int) -> SerialPort {
@@ -7,7 +7,7 @@ fn direct_port(rate: Int, percent: Int) -> SerialPort {
     rate,
     oversample: 1,
     tolerance: percent * (serial.parts_per_whole / 100),
-    capacity: Capacity { numerator: 1, denominator: 1 },
+    largest: Registers { numerator: 1, denominator: 1 },
     limits: frequency.no_limits,
   }
 }
@@ -23,9 +23,9 @@ test "the worst port decides, and not the total" {
 
 test "a tie goes to fewer flags, and then to the earlier clock" {
   // The first port is 20% off at both 80 and 120. The second is only exact at 120.
-  capacity = Capacity { numerator: 1, denominator: 7 }
-  strict = SerialPort { ..direct_port(30, 0), capacity }
-  lenient = SerialPort { ..direct_port(30, 50), capacity }
+  largest = Registers { numerator: 1, denominator: 7 }
+  strict = SerialPort { ..direct_port(30, 0), largest }
+  lenient = SerialPort { ..direct_port(30, 50), largest }
   expect winner_among([direct_port(100, 50), strict], [80, 120]) == 1
   expect winner_among([direct_port(100, 50), lenient], [80, 120]) == 0
 }

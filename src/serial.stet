@@ -11,25 +11,45 @@ pub type Tolerance = Int where 0 <= it <= parts_per_whole
 
 pub type Oversample = Int where 1 <= it <= frequency.max_millihertz
 
+// The values in a divider's two registers.
+pub data Registers { numerator: u32, denominator: u32 }
+
+// Each register stands for its value plus its offset.
+pub type Offset = Int where 0 <= it <= 1
+pub data Offsets { numerator: Offset, denominator: Offset }
+pub const no_offsets = Offsets { numerator: 0, denominator: 0 }
+
 pub data SerialPort {
   name: Text,
   rate: Millihertz,        // the bits that it should send in 1,000 seconds
   oversample: Oversample,  // cycles of the divider's output for each bit
   tolerance: Tolerance,
-  capacity: Capacity,
+  largest: Registers,  // the most that its registers hold
+  offsets: Offsets = no_offsets,
   limits: Limits,  // on the divider's output
-} where rate * oversample <= frequency.max_millihertz
+}
+  where rate * oversample <= frequency.max_millihertz,
+    largest.numerator > 0,
+    largest.denominator > 0
 
 // A divider, and the size of the error that it leaves, as a fraction of the wanted rate.
 pub data Tuning { ratio: Ratio, error: Fraction }
+
+// An offset lets a full register stand for one more, so 12 bits can divide by 4096.
+fn SerialPort.capacity(self) -> Capacity {
+  Capacity {
+    numerator: Int(@largest.numerator) + @offsets.numerator,
+    denominator: Int(@largest.denominator) + @offsets.denominator,
+  }
+}
 
 // Whether the port may use this divider: it fits the registers, neither stops nor raises the clock,
 // and gives an output within the limits.
 pub fn SerialPort.allows(self, clock: Frequency, ratio: Ratio) -> Bool {
   claim result
     == (1 <= ratio.numerator <= ratio.denominator
-      and ratio.numerator <= @capacity.numerator
-      and ratio.denominator <= @capacity.denominator
+      and ratio.numerator - @offsets.numerator <= @largest.numerator
+      and ratio.denominator - @offsets.denominator <= @largest.denominator
       and frequency.is_within(
         @limits,
         clock.numerator * ratio.numerator,
@@ -39,8 +59,18 @@ pub fn SerialPort.allows(self, clock: Frequency, ratio: Ratio) -> Bool {
   output = clock.numerator * ratio.numerator
   divisor = i128(clock.divisor) * ratio.denominator
   1 <= ratio.numerator <= ratio.denominator
-    and @capacity.holds(ratio)
+    and @capacity().holds(ratio)
     and @limits.low * divisor <= output <= @limits.high * divisor
+}
+
+// Returns the values to write for a divider.
+pub fn SerialPort.registers(self, ratio: Ratio) -> Registers {
+  require ratio.numerator > 0, @capacity().holds(ratio)
+
+  Registers {
+    numerator: u32(ratio.numerator - @offsets.numerator),
+    denominator: u32(ratio.denominator - @offsets.denominator),
+  }
 }
 
 // Returns |actual - wanted| / wanted.
@@ -85,7 +115,7 @@ pub fn SerialPort.tune(self, clock: Frequency) -> Tuning? {
     denominator: clock.numerator,
   }
 
-  ends = continued_fraction.bracket(target, @capacity)
+  ends = continued_fraction.bracket(target, @capacity())
 
   best = better(@try_ratio(clock, ends.below), @try_ratio(clock, ends.above))
   prove every ratio: Ratio {

@@ -3,14 +3,14 @@ import ./model { exact }
 fn hertz(count: Int) -> Frequency { Frequency { numerator: count * 1000, divisor: 1 } }
 
 fn port_at(baud: Int, bits: Int, limits: Limits = frequency.no_limits) -> SerialPort {
-  largest = u32((1 << bits) - 1)
-  capacity = Capacity { numerator: largest, denominator: largest }
-  SerialPort { name: "a", rate: baud * 1000, oversample: 1, tolerance: 0, capacity, limits }
+  full = u32((1 << bits) - 1)
+  largest = Registers { numerator: full, denominator: full }
+  SerialPort { name: "a", rate: baud * 1000, oversample: 1, tolerance: 0, largest, limits }
 }
 
-fn registers(serial: SerialPort, clock: Frequency) -> (Int, Int)? {
-  ratio = (try serial.tune(clock)).ratio
-  (ratio.numerator, ratio.denominator)
+fn registers(serial: SerialPort, clock: Frequency) -> (u32, u32)? {
+  values = serial.registers((try serial.tune(clock)).ratio)
+  (values.numerator, values.denominator)
 }
 
 test "the divider makes up for oversampling" {
@@ -25,6 +25,29 @@ test "of two dividers with the same error, the slower is chosen" {
 test "a rate that's out of reach gets the nearest divider, and never a zero" {
   expect registers(port_at(200, 4), hertz(100)) == (1, 1)
   expect registers(port_at(1, 4), hertz(1000)) == (1, 15)
+}
+
+fn with_offsets(serial: SerialPort, numerator: Offset, denominator: Offset) -> SerialPort {
+  SerialPort { ..serial, offsets: Offsets { numerator, denominator } }
+}
+
+test "each register holds its own offset less, which may leave it zero" {
+  (m, n) = (each(0, 1), each(0, 1))
+  expect registers(with_offsets(port_at(30, 4), m, n), hertz(70)) == (u32(3 - m), u32(7 - n))
+  expect registers(with_offsets(port_at(70, 4), m, n), hertz(70)) == (u32(1 - m), u32(1 - n))
+}
+
+test "an offset brings one more divider within reach, with the register full" {
+  bits = each(1, 12, 32)
+  slow = SerialPort { ..port_at(1, bits), rate: 1 }
+  clock = Frequency { numerator: 1 << bits, divisor: 1 }
+  expect slow.tune(clock)?.ratio.denominator == (1 << bits) - 1
+  expect with_offsets(slow, 0, 1).tune(clock)?.error.numerator == 0
+  expect registers(with_offsets(slow, 0, 1), clock) == (1, u32((1 << bits) - 1))
+
+  narrow = SerialPort { ..port_at(40, 1), largest: Registers { numerator: 3, denominator: 15 } }
+  expect registers(narrow, hertz(90)) == (3, 7)
+  expect registers(with_offsets(narrow, 1, 0), hertz(90)) == (3, 9)
 }
 
 test "a nearer divider is passed over if it breaks the limits" {
@@ -45,7 +68,8 @@ test "the largest numbers don't overflow" {
   highest = frequency.max_millihertz
   divisor = each(1, frequency.max_divisor)
   clock = Frequency { numerator: each(i128(1), i128(highest) * divisor), divisor }
-  expect SerialPort { ..port_at(1, 32), rate: each(1, highest - 1) }.tune(clock) is not none
+  widest = SerialPort { ..port_at(1, 32), rate: each(1, highest - 1) }
+  expect with_offsets(widest, each(0, 1), each(0, 1)).tune(clock) is not none
 }
 
 type Small = Int where 1 <= it <= 60
@@ -56,6 +80,7 @@ test "it finds the model's divider" (
   clock: (Small, Small),
   wanted: Small,
   largest: (Largest, Largest),
+  offsets: Offsets,
   bounds: (Small, Small)?,
   is_wide: Bool,
 ) {
@@ -64,7 +89,8 @@ test "it finds the model's divider" (
   serial = SerialPort {
     ..port_at(1, 1),
     rate: wanted * unit,
-    capacity: Capacity { numerator: largest.0, denominator: largest.1 },
+    largest: Registers { numerator: largest.0, denominator: largest.1 },
+    offsets,
     limits: if bounds is some((a, b)) {
       Limits { low: (min(a, b) - 1) * unit, high: max(a, b) * unit }
     } else {

@@ -33,7 +33,7 @@ fn Writer.add_stage(edit self, part: Stage) {
 }
 
 fn Writer.add_port(edit self, part: SerialPort) {
-  widths = [part.capacity.numerator, part.capacity.denominator].map(most => most.to_radix(2).size)
+  widths = [part.largest.numerator, part.largest.denominator].map(most => most.to_radix(2).size)
   var fields: List<Text> = [
     "rate={@hertz(part.rate)}",
     "tolerance={@quantity(part.tolerance, [("ppm", 1_000_000), ("%", 10_000_000_000)])}",

@@ -22,7 +22,7 @@ proof fn an_end_is_as_good(
   require aim == min(max(serial.rate * serial.oversample, serial.limits.low), serial.limits.high)
   require target.numerator == min(aim * clock.divisor, clock.numerator)
   require target.denominator == clock.numerator
-  require serial.capacity.holds(ends.below), serial.capacity.holds(ends.above)
+  require serial.capacity().holds(ends.below), serial.capacity().holds(ends.above)
   require ends.below.numerator * target.denominator <= target.numerator * ends.below.denominator
   require target.numerator * ends.above.denominator <= ends.above.numerator * target.denominator
   require continued_fraction.is_at_most(other, ends.below)
@@ -46,7 +46,7 @@ proof fn below_is_as_good(
 ) {
   require aim == min(max(serial.rate * serial.oversample, serial.limits.low), serial.limits.high)
   require serial.allows(clock, other),
-    serial.capacity.holds(end),
+    serial.capacity().holds(end),
     continued_fraction.is_at_most(other, end)
   require excess(clock, end, aim) <= 0, end.numerator <= end.denominator
   claim is_as_good(serial, clock, end, other)
@@ -70,7 +70,7 @@ proof fn above_is_as_good(
 ) {
   require aim == min(max(serial.rate * serial.oversample, serial.limits.low), serial.limits.high)
   require serial.allows(clock, other),
-    serial.capacity.holds(end),
+    serial.capacity().holds(end),
     continued_fraction.is_at_most(end, other)
   require excess(clock, end, aim) >= 0 or end.numerator >= end.denominator
   claim is_as_good(serial, clock, end, other)
