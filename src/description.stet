@@ -4,7 +4,7 @@ must only panic explicitly
 import unicode
 import ./frequency { Limits, Millihertz }
 import ./quantity
-import ./serial { Oversample, Registers, SerialPort, Tolerance }
+import ./serial { Offset, Offsets, Oversample, Registers, SerialPort, Tolerance }
 import ./stage { Bits, Factors, Operation, Stage }
 import ./tree { Tree }
 
@@ -143,7 +143,7 @@ fn read_stage(operation: Operation, fields: Fields) -> Stage {
 }
 
 fn read_port(fields: Fields) -> SerialPort {
-  fields.allow_only(["rate", "tolerance", "bits", "oversample", "output"])
+  fields.allow_only(["rate", "tolerance", "bits", "oversample", "output", "offset"])
   rate_text = fields.required("rate")
   rate = read_frequency("rate={rate_text}", rate_text)
   oversample = if fields.values.get("oversample") is some(text) { read_oversample(text) } else { 1 }
@@ -157,6 +157,11 @@ fn read_port(fields: Fields) -> SerialPort {
     oversample,
     tolerance: read_tolerance(fields.required("tolerance")),
     largest: read_largest(fields.required("bits")),
+    offsets: if fields.values.get("offset") is some(text) {
+      read_offsets(text)
+    } else {
+      serial.no_offsets
+    },
     limits: if fields.values.get("output") is some(text) {
       read_limits(text)
     } else {
@@ -228,3 +233,16 @@ fn read_largest(text: Str) -> Registers {
     denominator: u32((1 << read_bits(denominator)) - 1),
   }
 }
+
+fn read_offsets(text: Str) -> Offsets {
+  if text.cut('/') is (before, some(after))
+      and port_offset(before) is some(numerator)
+      and port_offset(after) is some(denominator) {
+    return Offsets { numerator, denominator }
+  }
+
+  expected = "the numerator's and the denominator's, each 0 or 1, as in 0/1"
+  fail problem("offset={text}: expected {expected}")
+}
+
+fn port_offset(text: Str) -> Offset? { Offset.of(try quantity.whole(text)) }

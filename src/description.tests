@@ -8,7 +8,7 @@ const sample = """
   crystal 25MHz
   multiply pll bits=8 factors=16..200 output=400MHz..1.6GHz  # the VCO
   divide post output=0..200MHz offset=1 bits=3
-  port console rate=115200 oversample=16 tolerance=50ppm bits=8/16 output=1MHz..2MHz
+  port console rate=115200 oversample=16 tolerance=50ppm bits=8/16 offset=0/1 output=1MHz..2MHz
   port teletype rate=45.45 tolerance=2% bits=1/32
   """
 
@@ -40,6 +40,7 @@ test "every field is read, and those left out have their defaults" {
         oversample: 16,
         tolerance: 50_000_000,
         largest: Registers { numerator: 255, denominator: 65_535 },
+        offsets: Offsets { numerator: 0, denominator: 1 },
         limits: Limits { low: 1_000_000_000, high: 2_000_000_000 },
       },
       SerialPort {
@@ -48,6 +49,7 @@ test "every field is read, and those left out have their defaults" {
         oversample: 1,
         tolerance: 20_000_000_000,
         largest: Registers { numerator: 1, denominator: u32.max_value() },
+        offsets: Offsets { numerator: 0, denominator: 0 },
         limits: frequency.no_limits,
       },
     ],
@@ -90,6 +92,8 @@ test mistake_after {
   "bits=3", "bits=33"            => "5: bits=33: expected a width from 1 to 32"
   "bits=8/16", "bits=0/16"       => "6: bits=0: expected a width from 1 to 32"
   "offset=1", "offset=-1"        => "5: offset=-1: expected a whole number below 2^32"
+  "offset=1", "offset=0/1"       => "5: offset=0/1: expected a whole number below 2^32"
+  "offset=0/1", "ofset=0/1"      => "6: unknown key ofset, where the keys are rate, tolerance, bits, oversample, output, offset"
   "16..200", "16..256"           => "4: factors=16..256: the register only allows 1..255"
   "16..200", "0..200"            => "4: factors=0..200: the register only allows 1..255"
   "16..200", "200..16"           => "4: factors=200..16: expected FIRST..LAST, as in 16..200"
@@ -128,6 +132,16 @@ test "each bound is accepted, and one step past it is refused" {
   )
   expect mistake_after(before, bound) == "accepted"
   expect mistake_after(before, past) != "accepted"
+}
+
+test "a port's offsets are two, and each is 0 or 1" {
+  text = each("", "0", "1", "/", "1/", "/1", "0/2", "2/0", "1/1/1", "-1/0", "0/+1", "1.0/1", "0..1")
+  expect mistake_after("offset=0/1", "offset={text}")
+    == "6: offset={text}: expected the numerator's and the denominator's, each 0 or 1, as in 0/1"
+}
+
+test "a port's offsets may have leading zeros, as its widths may" {
+  expect parse(sample.replace("8/16 offset=0/1", "08/016 offset=00/01")) == parse(sample)
 }
 
 test "dividers too wide for exact arithmetic are refused" {

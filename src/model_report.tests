@@ -24,7 +24,8 @@ fn registers(tree: Tree, best: Outcome) -> List<Text> {
 
   for at, part in tree.ports {
     (m, n) = (best.dividers[at].numerator, best.dividers[at].denominator)
-    rows.push("{part.name} M={m} N={n} x {m}/{n} {hertz(clock.times(m, n))}")
+    written = "M={m - part.offsets.numerator} N={n - part.offsets.denominator}"
+    rows.push("{part.name} {written} x {m}/{n} {hertz(clock.times(m, n))}")
   }
 
   rows

@@ -80,8 +80,13 @@ test "the printed rates and errors follow from the printed registers" (seed: u64
 
   for at, part in sample.ports {
     registers = rows[2 + sample.stages.size + at]
-    ratio = number("{registers[1].trim_prefix("M=")}/{registers[2].trim_prefix("N=")}")
-    output = Exact { top: clock.top.mul(ratio.top), bottom: clock.bottom.mul(ratio.bottom) }
+    upper = registers[1].trim_prefix("M=").to_int() else panic("it's a register")
+    lower = registers[2].trim_prefix("N=").to_int() else panic("it's a register")
+    expect 0 <= upper <= part.largest.numerator and 0 <= lower <= part.largest.denominator
+
+    (m, n) = (upper + part.offsets.numerator, lower + part.offsets.denominator)
+    expect registers[4] == "{m}/{n}"
+    output = clock.times(m, n)
     expect registers[0] == part.name and number(registers[6]).compare(output) == 0
 
     row = rows[4 + sample.stages.size + sample.ports.size + at]

@@ -2,7 +2,7 @@
 import random
 import ./frequency { Frequency, Limits, max_divisor, max_millihertz }
 import ./model
-import ./serial { Registers, SerialPort }
+import ./serial { Offsets, Registers, SerialPort }
 import ./stage { Factors, Operation, Stage }
 import ./tree { Tree }
 
@@ -50,6 +50,7 @@ fn small_port(edit rng: random.Rng, name: Str, unit: Int) -> SerialPort {
       numerator: u32((2 << rng.below(3)) - 1),
       denominator: u32((2 << rng.below(3)) - 1),
     },
+    offsets: any_offsets(edit rng),
     limits: if rng.below(3) == 0 { small_limits(edit rng, unit, 20) } else { frequency.no_limits },
   }
 }
@@ -134,6 +135,7 @@ fn wide_port(edit rng: random.Rng, name: Str, clock: Frequency) -> SerialPort {
       numerator: u32((1 << up_to(edit rng, 32)) - 1),
       denominator: u32((1 << up_to(edit rng, 32)) - 1),
     },
+    offsets: any_offsets(edit rng),
     limits: limits_around(edit rng, Frequency { numerator: up_to(edit rng, in_reach), divisor: 1 }),
   }
 }
@@ -194,6 +196,10 @@ fn any_operation(edit rng: random.Rng) -> Operation {
   if rng.below(2) == 0 { :multiply } else { :divide }
 }
 
+fn any_offsets(edit rng: random.Rng) -> Offsets {
+  Offsets { numerator: rng.below(2), denominator: rng.below(2) }
+}
+
 fn open_stage(name: Str, operation: Operation, factor: Int) -> Stage {
   factors = Factors { first: factor, last: factor }
   Stage { name, operation, bits: 32, offset: 0, factors, limits: frequency.no_limits }
@@ -230,5 +236,10 @@ test "wide trees reach the bounds, and most of them have a plan" {
   expect settings.any(setting => setting.clock.top.magnitude.bit_length() == 94)
   expect trees.any(sample => sample.stages.any(part => part.factors.last > 1 << 32))
   expect trees.any(sample => sample.ports.any(part => part.largest.numerator == u32.max_value()))
+  expect trees.any(
+    sample => sample.ports.any(
+      part => part.largest.denominator == u32.max_value() and part.offsets.denominator == 1
+    )
+  )
   expect trees.first_items(40).count(sample => model.best_outcome(sample) is not none) > 20
 }

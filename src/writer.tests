@@ -39,6 +39,8 @@ fn Writer.add_port(edit self, part: SerialPort) {
     "tolerance={@quantity(part.tolerance, [("ppm", 1_000_000), ("%", 10_000_000_000)])}",
     "bits={widths[0]}/{widths[1]}",
   ]
+  offsets = "{part.offsets.numerator}/{part.offsets.denominator}"
+  if @spells_out(offsets == "0/0") { fields.push("offset={offsets}") }
   if @spells_out(part.oversample == 1) { fields.push("oversample={part.oversample}") }
   if @spells_out(part.limits.low == 0 and part.limits.high == 50 * gigahertz) {
     fields.push("output={@limits(part.limits)}")
