@@ -41,6 +41,21 @@ sed '/^port y/s/1ppm/0.000002ppm/' tree | "$PROGRAM" --keep y > out
 expect_line 'All ports pass together in 9,604 of 9,604 shared settings'
 expect_line '^x  *M=2390039677 N=3803401946 '
 expect_line '^y  *M=1306480204 N=3432632405 '
+sed '/^port/s|$| offset=1/1|' tree | "$PROGRAM" > out
+expect_line '^x  *M=2266472388 N=3606817518  *x 2266472389/3606817519 '
+expect_line '^y  *M=1501279815 N=3944507028  *x 1501279816/3944507029 '
+
+# The largest clock numerator, times the largest M that's in lowest terms. The wanted rate is
+# 50GHz times (2^32 - 1)/2^32, rounded up to 0.001Hz.
+"$PROGRAM" > out <<'END'
+crystal 50GHz
+divide a bits=32 offset=1 factors=4294967296 output=0..50GHz
+multiply b bits=32 offset=1 factors=4294967296 output=0..50GHz
+divide c bits=16 offset=1 factors=65536 output=0..50GHz
+multiply d bits=16 offset=1 factors=65536 output=0..50GHz
+port x rate=49999999988.359 tolerance=1ppm bits=32/32 offset=1/1
+END
+expect_line '^x  *M=4294967294 N=4294967295  *x 4294967295/4294967296 '
 
 # Dividers with 2^48 settings between them, of which the multiplier can use few.
 "$PROGRAM" > out <<'END'
