@@ -119,18 +119,21 @@ A `multiply` or `divide` stage has one register:
 | `offset` | The stage's factor is the register's value plus this | 0 |
 | `factors` | The range of factors that it may use | All that the register can give, except 0 |
 
-A `port` multiplies the shared clock by M/N, where 1 ≤ M ≤ N, and its rate is that output divided by `oversample`. With `bits=1/16`, it's a plain 16-bit divider.
+A `port` multiplies the shared clock by M/N, where 1 ≤ M ≤ N, and its rate is that output divided by `oversample`. With `bits=1/16` and no offset for M, it's a plain 16-bit divider.
 
 | Key | Meaning | If left out |
 |-|-|-|
 | `rate` | The wanted bits per second, written like a frequency | Required |
 | `tolerance` | The largest acceptable error, in `ppm` or `%` | Required |
 | `bits` | The widths of M and N, as in `6/12` | Required |
+| `offset` | How much less than M and N their registers hold, each 0 or 1, as in `0/1` | `0/0` |
 | `oversample` | Cycles of the divider's output for each bit | 1 |
 | `output` | The range of frequencies that the divider may put out | Any |
 
+The `register` column shows the values to write, with the offsets already subtracted, and `effect` shows the true ratio in lowest terms. On a 16 MHz clock, `rate=9600 oversample=16 bits=1/12 offset=0/1` reads `M=1 N=103` and `x 1/104`. An offset of 1 also lets a register reach one further: those 12 bits give an N from 1 to 4096, and one bit gives an M of 1 or 2. The plan uses that when it comes closer.
+
 The arithmetic has a fixed width, so a description is refused if it goes past these bounds:
-- Registers have 1 to 32 bits, and an offset is below 2^32.
+- Registers have 1 to 32 bits, and a stage's offset is below 2^32.
 - Frequencies, and a rate times its oversampling, go up to 50 GHz in steps of 0.001 Hz.
 - The largest factors of the shared dividers multiply to at most 2^48.
 - A tolerance goes up to 100% in steps of 0.000001 ppm.
@@ -147,12 +150,13 @@ The proofs begin with the tree that was read from the description, and end with 
 
 Proved, for every tree within the bounds above:
 - Every value in the plan fits its register, and every stage's and port's output is within its limits.
-- No other allowed divider brings a port closer from the plan's clock.
+- Adding a port's offsets to its register values gives the ratio in the plan.
+- No other allowed divider brings a port closer from the plan's clock, counting those that only an offset brings within reach.
 - Without `--fit` or `--keep`, no other allowed values of the registers, shared or a port's, give a smaller worst error than the plan. Of settings with the same worst error, it has the fewest flagged ports, and then the lowest register values.
 - With either option, no kept port is flagged, and no usable setting that passes the kept ports comes before the plan in the order above. A port is only flagged if no allowed values of the registers, shared or a port's, pass every port. Finding which ports `--keep` names is only tested.
 - The counts of settings that pass, and each port's smallest error, are right, over all the usable settings.
 - A plan is found whenever one exists that passes the kept ports. The tolerances are only blamed if some setting is usable, and the limits only if none is. If the stages can't all stay within their limits, the one that's blamed is the first that can't.
-- The plan's frequencies and errors are the ones that its register values give, and a port is flagged exactly when its exact error is above its tolerance.
+- The plan's frequencies and errors are the ones that its register values give with their offsets, and a port is flagged exactly when its exact error is above its tolerance.
 - The search examines and counts every allowed setting once, unless it stops at the first with no error at all.
 - The search and the planning always end, and can't overflow or crash, unless they run out of memory, or the tree has over 2^56 settings, which would take decades to examine.
 - Nothing overflows or goes out of range in this program's own code for reading and printing either. That leaves out the libraries that it calls there.
@@ -164,4 +168,4 @@ Only tested, on drawn trees that are either small or have numbers of every size 
 - Reading the description: widths, offsets, factors, units, limits and defaults. Each tree is written out in a random style, and has to be read back the same. Names are drawn too, to see that no two rows are printed under the same one. So are ranges in every pair of units, to see which are refused, and that a unit that's written once never loosens a limit. Line endings are drawn, to see that they change neither the tree nor a mistake's line number. Other refusals are tested by examples, which include each bound and one step past it.
 - Printing: that each number is in its place with the right digits, the lowest terms of the `exactly` columns, the closing lines, the message when there's no plan, and exit codes 0, 1 and 3. The whole command is run on each tree's text, with neither option, with `--fit` and with drawn ports to keep, and every word is compared with a slow model in big integers. The columns' alignment, other spellings of a kept name, and exit codes 2 and 4, are tested by examples.
 - That the search is quick when a 32-bit stage is only held in by a later stage's limits. The proofs say that it ends, and not how soon.
-- That of two dividers with the same error a port gets the slower, and that M and N are in lowest terms.
+- That of two dividers with the same error a port gets the slower, and that M and N are in lowest terms before any offset is subtracted.
