@@ -146,26 +146,27 @@ On four cores the example takes 6 ms, 65 million shared settings take 2.5 s, and
 Factors that are too large or too small for a later stage's limits are skipped, however wide their register is. Those that only fall between a later stage's steps, or miss by less than 0.001 Hz, are still tried, at about 40 million a second, and aren't counted as settings. So where an `output` is a single value or close to it, it's the earlier stages that have to be narrowed.
 
 ## What's proved, and what's tested
-The proofs begin with the tree that was read from the description, and end with the numbers that go into the report. Reading the text and writing the text are tested.
+The proofs begin with the tree that was read from the description, and end with the numbers that go into the report. Reading the description and the options, and writing the report, are only tested. So is the last step to the `rate` column, which divides a port's output by its `oversample`.
 
 Proved, for every tree within the bounds above:
 - Every value in the plan fits its register, and every stage's and port's output is within its limits.
 - Adding a port's offsets to its register values gives the ratio in the plan.
+- The plan's output frequencies and errors are the ones that its register values give, with their offsets. Its worst error is the largest of its ports'.
+- A port is flagged exactly when its exact error is above its tolerance.
 - No other allowed divider brings a port closer from the plan's clock, counting those that only an offset brings within reach.
-- Without `--fit` or `--keep`, no other allowed values of the registers, shared or a port's, give a smaller worst error than the plan. Of settings with the same worst error, it has the fewest flagged ports, and then the lowest register values.
-- With either option, no kept port is flagged, and no usable setting that passes the kept ports comes before the plan in the order above. A port is only flagged if no allowed values of the registers, shared or a port's, pass every port. Finding which ports `--keep` names is only tested.
-- The counts of settings that pass, and each port's smallest error, are right, over all the usable settings.
-- A plan is found whenever one exists that passes the kept ports. The tolerances are only blamed if some setting is usable, and the limits only if none is. If the stages can't all stay within their limits, the one that's blamed is the first that can't.
-- The plan's frequencies and errors are the ones that its register values give with their offsets, and a port is flagged exactly when its exact error is above its tolerance.
-- The search examines and counts every allowed setting once, unless it stops at the first with no error at all.
-- The search and the planning always end, and can't overflow or crash, unless they run out of memory, or the tree has over 2^56 settings, which would take decades to examine.
-- Nothing overflows or goes out of range in this program's own code for reading and printing either. That leaves out the libraries that it calls there.
-- The report is only ever given such a plan. Its functions for rounding give the nearest 0.001 Hz, and round an error up by less than 0.000001 ppm, to a number that's above a port's tolerance exactly when it's flagged. They round a share up by less than 0.01%, to a number that's above 100%, or infinite, exactly when the port is flagged. The plan's worst error is the largest of its ports'.
+- Without `--fit` or `--keep`, no other allowed register values give a smaller worst error. Of settings that tie, the plan has the fewest flagged ports, and then the lowest register values.
+- With `--fit` or `--keep`, no kept port is flagged. Of the usable settings that pass the kept ports, the plan comes first in [the order above](#planning-for-tolerances). It only flags a port if no allowed register values pass every port.
+- With those options, the counts of settings that pass, and each port's smallest error, are right, over all the usable settings.
+- A plan is found whenever there's one that passes any kept ports. If there's none, the tolerances are blamed when some setting is usable, and otherwise the limits are. A stage that's blamed is the first that can't stay within its limits.
+- The number of shared settings is right. It counts each allowed setting once, or if every rate is exact, just those up to the plan's.
+- Rounding gives a frequency to the nearest 0.001 Hz. It rounds an error up by less than 0.000001 ppm, and a share by less than 0.01%. A flagged port never looks as if it passes, nor a passing one as if it's flagged.
+- The search and the planning can't overflow or crash, unless they run out of memory, or the tree has over 2^56 settings, which would take decades to examine. Reading and printing can't overflow or go out of range either, leaving aside the libraries that they call.
+- The search always ends. How soon isn't proved: it can [run on for minutes](REVIEWS.md) after it reaches an exact plan.
 
 Checked on every run: that the report never divides by zero. It reduces fractions by a library's greatest common divisor, which isn't proved.
 
 Only tested, on drawn trees that are either small or have numbers of every size up to the bounds:
 - Reading the description: widths, offsets, factors, units, limits and defaults. Each tree is written out in a random style, and has to be read back the same. Names are drawn too, to see that no two rows are printed under the same one. So are ranges in every pair of units, to see which are refused, and that a unit that's written once never loosens a limit. Line endings are drawn, to see that they change neither the tree nor a mistake's line number. Other refusals are tested by examples, which include each bound and one step past it.
 - Printing: that each number is in its place with the right digits, the lowest terms of the `exactly` columns, the closing lines, the message when there's no plan, and exit codes 0, 1 and 3. The whole command is run on each tree's text, with neither option, with `--fit` and with drawn ports to keep, and every word is compared with a slow model in big integers. The columns' alignment, other spellings of a kept name, and exit codes 2 and 4, are tested by examples.
-- That the search is quick when a 32-bit stage is only held in by a later stage's limits. The proofs say that it ends, and not how soon.
+- That the search is quick when a 32-bit stage is only held in by a later stage's limits. It can still be slow if those are a single value, as [Speed](#speed) says.
 - That of two dividers with the same error a port gets the slower, and that M and N are in lowest terms before any offset is subtracted.
