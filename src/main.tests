@@ -205,6 +205,21 @@ test "a range that can only mean one thing needs no unit on each end" with scena
   })
 }
 
+const modem_flagged = """
+  part     register  effect   output (Hz)  exactly
+  crystal                    16000000.000  16000000
+  dmx      M=1 N=4   x 1/4    4000000.000  4000000
+  modem    M=1 N=1   x 1/1   16000000.000  16000000
+
+  port   wanted         rate  exactly    error (ppm)  tolerance  verdict
+  dmx    250000   250000.000  250000        0.000000      20000  ok
+  modem  921600  1000000.000  1000000  +85069.444445      20000  OUT OF TOLERANCE
+
+  The worst error is 85069.444445 ppm, the smallest from 1 shared setting.
+  1 port is outside its tolerance.
+
+  """
+
 test "a CR by itself ends a comment, so the next port is planned and flagged" with scenarios {
   input = """
     crystal 16MHz
@@ -212,22 +227,37 @@ test "a CR by itself ends a comment, so the next port is planned and flagged" wi
     # the fast one\rport modem rate=921600 oversample=16 bits=1/16 tolerance=2%
 
     """
-  stdout = """
-    part     register  effect   output (Hz)  exactly
-    crystal                    16000000.000  16000000
-    dmx      M=1 N=4   x 1/4    4000000.000  4000000
-    modem    M=1 N=1   x 1/1   16000000.000  16000000
+  with_tool(() => {
+    expect run_command("", input: input) == CommandResult { exit_code: 1, stdout: modem_flagged }
+  })
+}
 
-    port   wanted         rate  exactly    error (ppm)  tolerance  verdict
-    dmx    250000   250000.000  250000        0.000000      20000  ok
-    modem  921600  1000000.000  1000000  +85069.444445      20000  OUT OF TOLERANCE
-
-    The worst error is 85069.444445 ppm, the smallest from 1 shared setting.
-    1 port is outside its tolerance.
+test "a comment that an editor may show as two lines is refused" with scenarios {
+  input = """
+    crystal 16MHz
+    port dmx rate=250000 oversample=16 bits=1/16 tolerance=2%
+    # the fast one\u{2028}port modem rate=921600 oversample=16 bits=1/16 tolerance=2%
 
     """
   with_tool(() => {
-    expect run_command("", input: input) == CommandResult { exit_code: 1, stdout }
+    expect run_command("", input: input) == refusal(
+      2,
+      "line 3: the comment holds U+2028, which looks like a line ending but isn't one",
+    )
+  })
+}
+
+test "a form feed outside a comment is a space, and a comment needn't be ASCII" with scenarios {
+  input = """
+    crystal 16MHz
+    port dmx rate=250000 oversample=16 bits=1/16 tolerance=2%
+    \u{c}
+    # the fast one, about 1.1\u{a0}µs a bit
+    port modem rate=921600 oversample=16 bits=1/16 tolerance=2%
+
+    """
+  with_tool(() => {
+    expect run_command("", input: input) == CommandResult { exit_code: 1, stdout: modem_flagged }
   })
 }
 
