@@ -252,6 +252,56 @@ test "no other character ends a comment, or counts as a line" {
     == "5: expected crystal, multiply, divide or port, but found wire"
 }
 
+// Besides LF and CR, Unicode's rules for breaking lines always break at these.
+const other_breaks = [
+  ("\u{b}", "U+000B"),
+  ("\u{c}", "U+000C"),
+  ("\u{85}", "U+0085"),
+  ("\u{2028}", "U+2028"),
+  ("\u{2029}", "U+2029"),
+]
+
+test "a description that's accepted has all the parts that an editor shows" (seed: u64) {
+  var rng = random.new(seed)
+  separators = ["\n", "\r", "\r\n"] + other_breaks.map(other => other.0)
+  for _ in 0..20 {
+    var text = "crystal 1MHz\n"
+    for at, start in ["divide", "port", "port"] {
+      fields = if at == 0 { "bits=2 output=0..1MHz" } else { "rate=50 bits=1/16 tolerance=1%" }
+      comment = ["", "#", " # é # x"][rng.below(3)]
+      text.add("{start} p{at} {fields}{comment}{separators[rng.below(separators.size)]}")
+    }
+
+    parsed = parse(text) catch _ { continue }
+    expect parsed.stages.size == 1 and parsed.ports.size == 2
+  }
+}
+
+test "a comment is refused for the first of those breaks, and for nothing else" (seed: u64) {
+  var rng = random.new(seed)
+  harmless = ["a", " ", "\t", "#", "\u{0}", "\u{1c}", "\u{1e}", "\u{84}", "\u{a0}", "Å", "\u{2027}"]
+  for _ in 0..20 {
+    var comment = "", first: Str? = none
+    for _ in 0..rng.below(8) {
+      if rng.below(4) == 0 {
+        (character, code) = other_breaks[rng.below(other_breaks.size)]
+        comment.add(character)
+        first = first else code
+      } else {
+        comment.add(harmless[rng.below(harmless.size)])
+      }
+    }
+
+    (before, line) = [(" A comment, and then a blank line.", 1), (" the VCO", 4)][rng.below(2)]
+    expect mistake_after(before, comment)
+      == if first is some(code) {
+        "{line}: the comment holds {code}, which looks like a line ending but isn't one"
+      } else {
+        "accepted"
+      }
+  }
+}
+
 test "a CR isn't a space between a line's fields" {
   expect mistake_after(" bits=1/32", "\rbits=1/32") == "7: teletype needs bits="
 }
