@@ -18,6 +18,7 @@
 12. `used` reads above 100.00%, or `inf`, exactly when the port is flagged.
 13. Adding a port's offsets to its printed register values gives the ratio in its `effect` column.
 14. A port with `offset=0/0` is planned and reported just as one with no `offset=`, and as quickly.
+15. No port or stage is left out of a plan because a character in a comment looked like a line ending.
 
 ## Other rules
 - The worst error is in parts per million, whatever the ports' tolerances are.
@@ -28,7 +29,7 @@
 - A port's limits come before its rate. If the wanted rate is out of reach, the port gets the nearest allowed divider, and is flagged if that misses its tolerance.
 - A shared setting that leaves some port with no allowed divider counts as examined, and is never chosen. It adds to no other count, and to no port's smallest error.
 - A frequency or a rate that's exactly halfway between two printed decimals is rounded to the even one.
-- Only a description's first mistake is reported. A number with too many decimal places is refused, and never rounded.
+- Only a description's first mistake is reported, so one earlier on a line comes before one in its comment. A number with too many decimal places is refused, and never rounded.
 - A range's unit covers only its own end, and README.md says which ranges are therefore refused. The message asks for the low end's unit even if the range is also backward, too fine or past a bound, but not if an end isn't a number with a known unit.
 - Two names count as the same if they differ only in invisible or control characters, or in how an accent was typed. A name with nothing visible is refused.
 - `--keep` matches a port's name by that same rule. The argument after it is always a name, even if it begins with a dash. Only the first name that isn't a port's is reported.

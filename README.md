@@ -108,6 +108,8 @@ The `crystal` comes first, then any number of stages in the order that the clock
 
 A line ends at an LF, a CR LF or a CR by itself, in any mixture, and at no other character. Each of those ends a comment, and counts as one line in a message's line number, so CR CR LF is two endings. A CR never counts as a space.
 
+Some editors also show a line break at U+000B, U+000C, U+0085, U+2028 or U+2029. A port after one could look like a line of its own while it's really part of a comment, so a comment that holds any of those five is refused.
+
 A frequency is a decimal number with `Hz`, `kHz`, `MHz`, `GHz` or no unit. A range is `LOW..HIGH`, with both ends allowed, or a single value. A unit covers only its own end, and an end with none is in hertz. `400..800MHz` could be read in two ways, so an `output` range is refused if its high end is in `kHz`, `MHz` or `GHz`, and its low end has no unit and isn't zero. Write `400MHz..800MHz` or `400Hz..800MHz`.
 
 A `multiply` or `divide` stage has one register:
@@ -166,7 +168,7 @@ Proved, for every tree within the bounds above:
 Checked on every run: that the report never divides by zero. It reduces fractions by a library's greatest common divisor, which isn't proved.
 
 Only tested, on drawn trees that are either small or have numbers of every size up to the bounds:
-- Reading the description: widths, offsets, factors, units, limits and defaults. Each tree is written out in a random style, and has to be read back the same. Names are drawn too, to see that no two rows are printed under the same one. So are ranges in every pair of units, to see which are refused, and that a unit that's written once never loosens a limit. Line endings are drawn, to see that they change neither the tree nor a mistake's line number. Other refusals are tested by examples, which include each bound and one step past it.
+- Reading the description: widths, offsets, factors, units, limits and defaults. Each tree is written out in a random style, and has to be read back the same. Names are drawn too, to see that no two rows are printed under the same one. So are ranges in every pair of units, to see which are refused, and that a unit that's written once never loosens a limit. Line endings are drawn, to see that they change neither the tree nor a mistake's line number. So are comments, to see that no line break in one hides a stage or a port. Other refusals are tested by examples, which include each bound and one step past it.
 - Printing: that each number is in its place with the right digits, the lowest terms of the `exactly` columns, the closing lines, the message when there's no plan, and exit codes 0, 1 and 3. The whole command is run on each tree's text, with neither option, with `--fit` and with drawn ports to keep, and every word is compared with a slow model in big integers. The columns' alignment, other spellings of a kept name, and exit codes 2 and 4, are tested by examples.
 - That the search is quick when a 32-bit stage is only held in by a later stage's limits. It can still be slow if those are a single value, as [Speed](#speed) says.
 - That of two dividers with the same error a port gets the slower, and that M and N are in lowest terms before any offset is subtracted.

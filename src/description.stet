@@ -16,7 +16,7 @@ pub fn parse(text: Str) -> Tree {
   lf_text = text.replace("\r\n", "\n").replace("\r", "\n")
   var draft = Draft {}
   for index, line in lf_text.lines() {
-    draft.add(line.cut('#').0.words().list()) catch problem {
+    draft.add_line(line) catch problem {
       fail Mistake { line_number: index + 1, message: problem.message }
     }
   }
@@ -56,6 +56,22 @@ type Draft {
   stages: List<Stage> = [],
   ports: List<SerialPort> = [],
   names: Set<Text> = Set(),  // of the report's rows, as `visible` gives them
+}
+
+fn Draft.add_line(edit self, line: Str) {
+  (content, comment) = line.cut('#')
+  @add(content.words().list())
+  if comment is some(text) { check_comment(text) }
+}
+
+// Some editors break a line at these characters, and would show the rest of the comment as a part.
+fn check_comment(comment: Str) {
+  for c in comment.chars {
+    if c is '\u{b}' | '\u{c}' | '\u{85}' | '\u{2028}' | '\u{2029}' {
+      code = "U+{Int(c).hex(4).upper_ascii()}"
+      fail problem("the comment holds {code}, which looks like a line ending but isn't one")
+    }
+  }
 }
 
 fn Draft.add(edit self, words: [Str]) {

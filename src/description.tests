@@ -247,7 +247,7 @@ test "the tree and a mistake's line number are the same however the lines end" (
 }
 
 test "no other character ends a comment, or counts as a line" {
-  other = each("\u{0}", "\u{b}", "\u{c}", "\u{1c}", "\u{1e}", "\u{85}", "\u{2028}", "\u{2029}")
+  other = each("\u{0}", "\u{1c}", "\u{1e}")
   expect mistake_after("# the VCO", "# the{other}VCO\nwire")
     == "5: expected crystal, multiply, divide or port, but found wire"
 }
@@ -260,6 +260,18 @@ const other_breaks = [
   ("\u{2028}", "U+2028"),
   ("\u{2029}", "U+2029"),
 ]
+
+test "outside a comment, those breaks end no line" {
+  other = each(other_breaks).0
+  expect mistake_after("post ", "post{other} ") == "accepted"
+  expect mistake_after("post ", "post{other} bits=1 output=1\nwire ")
+    == "6: expected crystal, multiply, divide or port, but found wire"
+}
+
+test "a mistake before a comment comes before one in it" {
+  expect mistake_after("# the VCO", "wire # the\u{2028}VCO")
+    == "4: expected key=value, but found wire"
+}
 
 test "a description that's accepted has all the parts that an editor shows" (seed: u64) {
   var rng = random.new(seed)
