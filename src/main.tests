@@ -799,6 +799,15 @@ test "a port's offset in any other form exits with 2" with scenarios {
   })
 }
 
+test "a space inside a port's offset gets the offset's message" with scenarios {
+  expected = "expected the numerator's and the denominator's, each 0 or 1, as in 0/1"
+  (text, front) = each((" 0/1", ""), ("0 /1", "0"), ("0 1", "0"))
+  input = "crystal 16MHz\nport console rate=9600 oversample=16 bits=1/12 offset={text} tolerance=2%"
+  with_tool(() => {
+    expect run_command("", input: input) == refusal(2, "line 2: offset={front}: {expected}")
+  })
+}
+
 test "a full register with an offset gives the closest divider, even at 32 bits" with scenarios {
   input = """
     crystal 4294967296
