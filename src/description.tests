@@ -140,6 +140,32 @@ test "a port's offsets are two, and each is 0 or 1" {
     == "6: offset={text}: expected the numerator's and the denominator's, each 0 or 1, as in 0/1"
 }
 
+test "wherever spaces split a port's offset, it's the offset that's blamed" (seed: u64) {
+  var rng = random.new(seed)
+  for _ in 0..20 {
+    whole = "{rng.below(2).zero_pad(rng.between(1, 2))}/{rng.below(2)}"
+    at = rng.below(whole.size)
+    split = "{whole[..at]}{[" ", "  ", "\t"][rng.below(3)]}{whole[at..]}"
+    var fields: List<Text> = ["rate=50", "tolerance=1%", "bits=1/8", "offset={split}"]
+    rng.shuffle(edit fields)
+    expect mistake_after("rate=45.45 tolerance=2% bits=1/32", fields.join(" "))
+      == "7: offset={whole[..at]}: expected the numerator's and the denominator's, each 0 or 1, as in 0/1"
+  }
+}
+
+test "any other stray word is blamed itself" {
+  (before, after) = each(
+    ("offset=0/1", "offset=0/1 1"),
+    ("offset=0/1", "offset=00/01 1"),
+    ("offset=0/1", "1 offset=0"),
+    ("offset=0/1", "offset=0 x=0 1"),
+    ("bits=8/16", "bits=8/ 1"),
+    ("console", "console 1"),
+    ("offset=1", "offset= 1"),
+  )
+  expect mistake_after(before, after).ends_with(": expected key=value, but found 1")
+}
+
 test "a port's offsets may have leading zeros, as its widths may" {
   expect parse(sample.replace("8/16 offset=0/1", "08/016 offset=00/01")) == parse(sample)
 }
