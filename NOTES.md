@@ -26,6 +26,7 @@
 - Without `--fit` or `--keep`, of shared settings with the same worst error, the one with the fewest flagged ports wins, and then the one with the lowest register values, first stage first.
 - Of two dividers with the same error, a port gets the slower. M and N are in lowest terms, before any offset is subtracted.
 - A port's offsets may have leading zeros, as its widths may, so `offset=00/01` is `0/1`.
+- If a word with no `=` comes straight after a port's `offset=` that isn't valid by itself, as in `offset=0 /1`, the offset is the mistake, and the message quotes it up to the space. Any other such word is the mistake itself.
 - A port's limits come before its rate. If the wanted rate is out of reach, the port gets the nearest allowed divider, and is flagged if that misses its tolerance.
 - A shared setting that leaves some port with no allowed divider counts as examined, and is never chosen. It adds to no other count, and to no port's smallest error.
 - A frequency or a rate that's exactly halfway between two printed decimals is rounded to the even one.

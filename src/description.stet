@@ -104,8 +104,17 @@ fn Draft.begin_part(edit self, words: [Str]) -> Fields {
   if not @names.add(visible(name)) { fail problem("the name {name} is already in use") }
 
   var values = Map<Text, Text>()
-  for word in words[2..] {
-    (key, some(value)) = word.cut('=') else fail problem("expected key=value, but found {word}")
+  for at, word in words[2..] {
+    (key, some(value)) = word.cut('=') else {
+      // The word may be the rest of a port's offset, and then it's the offset that's wrong.
+      previous = words[at + 1]
+      if words[0] == "port" and previous.strip_prefix("offset=") is some(text) {
+        _ = read_offsets(text)
+      }
+
+      fail problem("expected key=value, but found {word}")
+    }
+
     if values.has(key) { fail problem("{key}= is given twice") }
     values[key] = value
   }
