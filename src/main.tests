@@ -303,6 +303,22 @@ test "a name that would print like another row's is refused" with scenarios {
   })
 }
 
+test "the blank braille cell is invisible in a name, and to --keep" with scenarios {
+  input = """
+    crystal 16MHz
+    port dmx rate=250000 oversample=16 bits=1/16 tolerance=2%
+    port dmx\u{2800} rate=921600 oversample=16 bits=1/16 tolerance=2%
+
+    """
+  with_tool(() => {
+    expect run_command("", input: input)
+      == refusal(2, "line 3: the name dmx\u{2800} is already in use")
+    expect run_command("", input: input.replace("dmx\u{2800}", "\u{2800}"))
+      == refusal(2, "line 3: expected a name after the first word")
+    expect run_command("--keep key\u{2800}pad tree") == run_command("--keep keypad tree")
+  })
+}
+
 const plain_pieces = ["a", "A", "é", "crystal"]
 
 // An accent that's typed apart, invisible characters, and those that are printed as U+FFFD.
