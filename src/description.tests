@@ -343,3 +343,50 @@ test "a comment is refused for the first of those breaks, and for nothing else" 
 test "a CR isn't a space between a line's fields" {
   expect mistake_after(" bits=1/32", "\rbits=1/32") == "7: teletype needs bits="
 }
+
+// Characters that leave no ink, or are all printed as U+FFFD, from each kind that README.md lists.
+const invisible = [
+  "\u{1}",
+  "\u{7f}",
+  "\u{a0}",
+  "\u{ad}",
+  "\u{34f}",
+  "\u{115f}",
+  "\u{2003}",
+  "\u{200b}",
+  "\u{202e}",
+  "\u{2028}",
+  "\u{2800}",
+  "\u{3000}",
+  "\u{3164}",
+  "\u{e000}",
+  "\u{fe0f}",
+  "\u{fffd}",
+  "\u{ffff}",
+  "\u{e0041}",
+]
+
+// Scatters invisible characters around those of a name.
+fn disguise(edit rng: random.Rng, name: Str) -> Text {
+  var pieces = name.char_list().map(c => "{c}")
+  for _ in 0..=rng.below(3) {
+    pieces.insert(rng.below(pieces.size + 1), invisible[rng.below(invisible.size)])
+  }
+
+  pieces.join("")
+}
+
+test "only what can be seen of a name makes it one, or tells it from another" (seed: u64) {
+  var rng = random.new(seed)
+  for _ in 0..20 {
+    expect mistake_after("teletype", disguise(edit rng, ""))
+      == "7: expected a name after the first word"
+    twin = disguise(edit rng, ["crystal", "pll", "console"][rng.below(3)])
+    expect mistake_after("teletype", twin) == "7: the name {twin} is already in use"
+
+    // A braille cell with a dot can be seen.
+    name = ["teletype", "\u{2801}", "console\u{28ff}"][rng.below(3)]
+    names = PortNames.of(parse(sample.replace("teletype", disguise(edit rng, name))))
+    expect names.find(name) == 1 and names.find(disguise(edit rng, name)) == 1
+  }
+}
