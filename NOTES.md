@@ -32,8 +32,7 @@
 - A frequency or a rate that's exactly halfway between two printed decimals is rounded to the even one.
 - Only a description's first mistake is reported, so one earlier on a line comes before one in its comment. A number with too many decimal places is refused, and never rounded.
 - A range's unit covers only its own end, and README.md says which ranges are therefore refused. The message asks for the low end's unit even if the range is also backward, too fine or past a bound, but not if an end isn't a number with a known unit.
-- Two names count as the same if they differ only in invisible or control characters, or in how an accent was typed. A name with nothing visible is refused.
-- `--keep` matches a port's name by that same rule. The argument after it is always a name, even if it begins with a dash. Only the first name that isn't a port's is reported.
+- The argument after `--keep` is always a name, even if it begins with a dash. Only the first name that isn't a port's is reported.
 - If the kept ports can't pass together, the message names each once, as the description spells and orders them. If no setting is usable at all, the message is the one without `--keep`.
 - A closing line prints a port's name as the tables do, with U+FFFD for a control character.
 - The number of flagged ports has no commas, even with `--fit`, where the counts of settings have them.

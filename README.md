@@ -106,6 +106,13 @@ The counts still include the settings that `--keep` rules out. A name that isn't
 ## Describing a tree
 The `crystal` comes first, then any number of stages in the order that the clock passes through them, and then the ports, which all share the last stage's output. Each stage and port has a name of its own, which can't be `crystal`. `#` begins a comment.
 
+Two names are the same if they differ only in invisible characters, or in how an accent was typed, and `--keep` matches a name in the same way. A name with nothing visible is refused. These count as invisible:
+- Control and format characters, Unicode's other spaces and separators, and private or unassigned code points: all but letters, marks, numbers, punctuation and symbols.
+- Those that Unicode calls default ignorable, such as U+200B, the variation selectors and the Hangul fillers.
+- U+2800, the blank braille cell, and U+FFFD, which is printed in place of a control character.
+
+Other look-alikes aren't caught, so a Latin `a` and a Cyrillic `а` are two names.
+
 A line ends at an LF, a CR LF or a CR by itself, in any mixture, and at no other character. Each of those ends a comment, and counts as one line in a message's line number, so CR CR LF is two endings. A CR never counts as a space.
 
 Some editors also show a line break at U+000B, U+000C, U+0085, U+2028 or U+2029. A port after one could look like a line of its own while it's really part of a comment, so a comment that holds any of those five is refused.

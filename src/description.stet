@@ -122,16 +122,21 @@ fn Draft.begin_part(edit self, words: [Str]) -> Fields {
   Fields { name, values }
 }
 
-// What a reader can make out of a name. A table prints U+FFFD for any control character.
+// What a reader can make out of a name.
 fn visible(name: Str) -> Text {
   var kept = ""
   for c in name.chars {
-    if unicode.is_printable(c) and not unicode.is_default_ignorable(c) and c != '\u{fffd}' {
-      kept.push_char(c)
-    }
+    if is_visible(c) { kept.push_char(c) }
   }
 
   unicode.nfc(kept)
+}
+
+// Unicode calls the blank braille cell a symbol. A table prints U+FFFD for any control character.
+fn is_visible(c: Char) -> Bool {
+  unicode.is_printable(c)
+    and not unicode.is_default_ignorable(c)
+    and c is not '\u{2800}' | '\u{fffd}'
 }
 
 // A part's name, and its key=value words.
