@@ -1,8 +1,5 @@
 # Notes
 
-## Open question
-- Should a port's offset let it use one more divider? The ticket for offsets says to find the divider "as today", but 12 bits with an offset of 1 can give N=4096, where without it they stop at 4095. Rule 3 calls for that divider when it's the closest, so it's used, and likewise for M. Adding an offset can therefore change a plan, and not only its `register` column.
-
 ## Rules that must always hold
 1. Every value that I'm told to write fits its register.
 2. No frequency along the chain, or out of a port's divider, leaves the limits that I gave.

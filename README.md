@@ -42,7 +42,7 @@ and prints:
 
 The `exactly` columns are in lowest terms. The decimals beside them are rounded to the nearest, and errors are rounded away from zero, so a flagged port never looks as if it's within its tolerance.
 
-The worst error is measured in parts per million, whatever the tolerances are. So where they differ, **the plan may flag a strict port that another setting would have passed.** Exit code 1 then doesn't mean that no setting satisfies every port. To find one that does, use [`--fit`](#planning-for-tolerances).
+The worst error is measured in parts per million, whatever the tolerances are. So **the plan may flag a port that another setting would have passed.** Where tolerances differ, that can be a strict port, and exit code 1 then doesn't mean that no setting satisfies every port. Even where they're equal, a hopeless port can get another flagged, since the plan is the one that brings the hopeless port closest. To flag as few as possible, use [`--fit`](#planning-for-tolerances).
 
 | Exit code | Meaning |
 |-|-|
