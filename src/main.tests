@@ -145,6 +145,61 @@ test "an exact plan ends the search" with scenarios {
   })
 }
 
+// A search that went on through the later factors would run out of time.
+test "an exact first setting is printed, with billions of dead ends after it" with scenarios {
+  input = """
+    crystal 25MHz
+    divide prediv bits=16 output=0..25MHz
+    multiply pll bits=20 output=0..1.6GHz
+    divide post bits=16 output=48MHz
+    port console rate=115200 oversample=16 bits=6/12 tolerance=50ppm
+    """
+  stdout = """
+    part     register    effect       output (Hz)  exactly
+    crystal                          25000000.000  25000000
+    prediv   1           / 1         25000000.000  25000000
+    pll      48          x 48      1200000000.000  1200000000
+    post     25          / 25        48000000.000  48000000
+    console  M=24 N=625  x 24/625     1843200.000  1843200
+
+    port     wanted        rate  exactly  error (ppm)  tolerance  verdict
+    console  115200  115200.000  115200      0.000000         50  ok
+
+    Every rate is exact, so the search stopped after 1 shared setting.
+    Every port is within its tolerance.
+
+    """
+  with_tool(() => {
+    expect run_command("", input: input) == CommandResult { stdout }
+  })
+}
+
+test "so is one that has dead ends before it too, with --fit or --keep" with scenarios {
+  input = """
+    crystal 25MHz
+    divide prediv bits=32 output=0..25MHz
+    multiply pll bits=32 output=14.7456MHz
+    port console rate=115200 oversample=16 bits=6/12 tolerance=50ppm
+    """
+  stdout = """
+    part     register  effect    output (Hz)  exactly
+    crystal                     25000000.000  25000000
+    prediv   15625     / 15625      1600.000  1600
+    pll      9216      x 9216   14745600.000  14745600
+    console  M=1 N=8   x 1/8     1843200.000  1843200
+
+    port     wanted        rate  exactly  error (ppm)  tolerance   used  verdict
+    console  115200  115200.000  115200      0.000000         50  0.00%  ok
+
+    Every rate is exact, so the search stopped after 1 shared setting.
+    Every port is within its tolerance.
+
+    """
+  with_tool(() => {
+    expect run_command(each("--fit", "--keep console"), input: input) == CommandResult { stdout }
+  })
+}
+
 test "input that can't be used exits with 2" with scenarios {
   with_tool(() => {
     expect run_command("x") == refusal(2, "\"x\": no such file or folder")
