@@ -98,6 +98,20 @@ test "factors that a later stage's limits rule out cost no time" (seed: u64) wit
   })
 }
 
+test "factors that come after an exact plan cost no time" (seed: u64) with scenarios {
+  twins = samples.exact_twins(seed)
+  (arguments, goal) = [
+    ("", Goal.smallest_error),
+    ("--fit", Goal.fit(Set())),
+    ("--keep p0", Goal.fit(Set.of([0]))),
+  ][Int(seed % 3)]
+  with_tool(() => {
+    printed = run_command(arguments, input: writer.describe(twins.loose, seed))
+    expect_the_models_report(twins.tight, goal, printed)
+    expect printed.stdout.contains("Every rate is exact")
+  })
+}
+
 test "a flagged port still gets its plan, and the exit code is 1" with scenarios {
   with_tool(() => {
     outcome = run_command("", input: small.replace("0.2%", "1ppm"))

@@ -151,11 +151,11 @@ fn limits_around(edit rng: random.Rng, center: Frequency) -> Limits {
   }
 }
 
-// Two trees with the same allowed settings. One stage of `loose` has all 32 bits and no limits, and
-// it's a later stage's limits that leave it a few factors. In `tight` it has hardly more than
-// those, so the model can try them all.
+// Two trees with the same report. Only `tight` has few enough factors for the model to try.
 pub data Twins { loose: Tree, tight: Tree }
 
+// They have the same allowed settings. One stage of `loose` has all 32 bits and no limits, and it's
+// a later stage's limits that leave it a few factors. In `tight` it has hardly more than those.
 pub fn twins(seed: u64) -> Twins {
   var rng = random.new(seed)
 
@@ -189,6 +189,36 @@ pub fn twins(seed: u64) -> Twins {
   stages[wide_at].factors = Factors { first: max(center - 2, 1), last: center + 2 }
   tight = Tree { crystal, stages, ports }
   stages[wide_at].factors = Factors { first: 1, last: largest_offset }
+  Twins { loose: Tree { crystal, stages, ports }, tight }
+}
+
+// They have the same settings as far as an exact one. `tight` has few more, while `loose` has
+// billions of factors after it, of which a single-value output allows hardly any.
+pub fn exact_twins(seed: u64) -> Twins {
+  var rng = random.new(seed)
+  (outer, inner) = (any_operation(edit rng), any_operation(edit rng))
+  (middle, last) = (rng.between(1, 12), rng.between(1, 4))
+  crystal = 12 * middle * rng.between(1_000_000, 2_000_000)
+  var stages: List<Stage> = [
+    open_stage("wide", outer, 1),
+    open_stage("back", if outer is :divide { :multiply } else { :divide }, middle),
+    open_stage("single", inner, last),
+  ]
+  single = rounded_output(crystal, stages)
+  stages[2].limits = Limits { low: single, high: single }
+  stages.push(open_stage("after", :multiply, rng.between(1, 3)))
+  clock = rounded_output(crystal, stages)
+  ports = List.filled_by(rng.between(1, 3), at => SerialPort {
+    ..small_port(edit rng, "p{at}", 1),
+    rate: clock,
+    oversample: 1,
+    limits: frequency.no_limits,
+  })
+
+  for edit part in stages { part.factors.first = 1 }
+  tight = Tree { crystal, stages, ports }
+  stages[0].factors.last = 1 << 20
+  stages[1].factors.last = 1 << 26
   Twins { loose: Tree { crystal, stages, ports }, tight }
 }
 
