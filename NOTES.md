@@ -16,6 +16,7 @@
 13. Adding a port's offsets to its printed register values gives the ratio in its `effect` column.
 14. A port with `offset=0/0` is planned and reported just as one with no `offset=`, and as quickly.
 15. No port or stage is left out of a plan because a character in a comment looked like a line ending.
+16. An exact plan never waits long on the factors that come after it.
 
 ## Other rules
 - The worst error is in parts per million, whatever the ports' tolerances are.

@@ -148,7 +148,9 @@ The arithmetic has a fixed width, so a description is refused if it goes past th
 - A tolerance goes up to 100% in steps of 0.000001 ppm.
 
 ## Speed
-On four cores the example takes 6 ms, 65 million shared settings take 2.5 s, and a billion take 37 s. The search stops early only for a plan with no error at all, so if it takes too long, narrow a stage's `factors` or `output`.
+On four cores the example takes 6 ms, 65 million shared settings take 2.5 s, and a billion take 37 s. If it takes too long, narrow a stage's `factors` or `output`.
+
+The search stops early only for a plan with no error at all. Once it reaches one, that's printed within about a second, however many factors come after it. With thousands of ports and neither option, a search that has already run for long may take up to about a quarter as long again.
 
 `--fit` and `--keep` find every port's divider at every setting, for their counts, so their time grows with the number of ports. With four ports, a long search takes about six times as long. On four faster cores than those above, the example took 8 ms with `--fit` and 4 ms without, 65 million settings took 7 s and 1.2 s, and a billion took 112 s and 19 s.
 
@@ -170,7 +172,7 @@ Proved, for every tree within the bounds above:
 - The number of shared settings is right. It counts each allowed setting once, or if every rate is exact, just those up to the plan's.
 - Rounding gives a frequency to the nearest 0.001 Hz. It rounds an error up by less than 0.000001 ppm, and a share by less than 0.01%. A flagged port never looks as if it passes, nor a passing one as if it's flagged.
 - The search and the planning can't overflow or crash, unless they run out of memory, or the tree has over 2^56 settings, which would take decades to examine. Reading and printing can't overflow or go out of range either, leaving aside the libraries that they call.
-- The search always ends. How soon isn't proved: it can [run on for minutes](REVIEWS.md) after it reaches an exact plan.
+- The search always ends. How soon isn't proved.
 
 Checked on every run: that the report never divides by zero. It reduces fractions by a library's greatest common divisor, which isn't proved.
 
@@ -178,4 +180,5 @@ Only tested, on drawn trees that are either small or have numbers of every size 
 - Reading the description: widths, offsets, factors, units, limits and defaults. Each tree is written out in a random style, and has to be read back the same. Names are drawn too, to see that no two rows are printed under the same one. So are ranges in every pair of units, to see which are refused, and that a unit that's written once never loosens a limit. Line endings are drawn, to see that they change neither the tree nor a mistake's line number. So are comments, to see that no line break in one hides a stage or a port. Other refusals are tested by examples, which include each bound and one step past it.
 - Printing: that each number is in its place with the right digits, the lowest terms of the `exactly` columns, the closing lines, the message when there's no plan, and exit codes 0, 1 and 3. The whole command is run on each tree's text, with neither option, with `--fit` and with drawn ports to keep, and every word is compared with a slow model in big integers. The columns' alignment, other spellings of a kept name, and exit codes 2 and 4, are tested by examples.
 - That the search is quick when a 32-bit stage is only held in by a later stage's limits. It can still be slow if those are a single value, as [Speed](#speed) says.
+- That an exact plan doesn't wait on the factors that come after it.
 - That of two dividers with the same error a port gets the slower, and that M and N are in lowest terms before any offset is subtracted.

@@ -8,7 +8,12 @@ import ./share { Share }
 pub type Goal = smallest_error | fit(kept: Set<Size>)
 
 // How the ports do when each has its best divider. Only the goal `fit` works out their shares.
-pub data Score { worst_error: Fraction, flagged: Size, largest_share: Share = share.zero }
+pub data Score {
+  worst_error: Fraction,
+  flagged: Size,
+  largest_share: Share = share.zero,
+  worst_port: Size = 0,  // only a hint, for `best_clock`
+}
 
 // Any score beats no record.
 pub fn Score.beats(self, record: Score?, goal: Goal) -> Bool {
@@ -46,18 +51,18 @@ pub fn Score.of(ports: [SerialPort], clock: Frequency) -> Score? {
 
   claim if result is some(score) and score.worst_error.numerator == 0 { score.flagged == 0 }
 
-  var worst_error = Fraction { numerator: 0, denominator: 1 }, flagged = 0
+  var worst_error = Fraction { numerator: 0, denominator: 1 }, worst_port: Size = 0, flagged = 0
   for at, serial in ports {
     invariant every i in 0..at { not misses(ports[i], clock, worst_error) }
     invariant flagged == ports[..at].count(serial => is_flagged_at(serial, clock))
     invariant if worst_error.numerator == 0 { flagged == 0 }
 
     error = (try serial.tune(clock)).error
-    if worst_error.is_less(error) { worst_error = error }
+    if worst_error.is_less(error) { (worst_error, worst_port) = (error, at) }
     if serial.is_flagged(error) { flagged += 1 }
   }
 
-  Score { worst_error, flagged }
+  Score { worst_error, flagged, worst_port }
 }
 
 spec fn is_flagged_at(serial: SerialPort, clock: Frequency) -> Bool {
@@ -128,7 +133,12 @@ pub fn best_clock(ports: [SerialPort], clocks: [Frequency], record: Score?) -> W
 
   // Nearly every clock loses, and usually by the same port as the one before it. So that port is
   // tried first, and most clocks cost one continued fraction however many ports there are.
-  var hardest = 0
+  var hardest = if record is some(known) and known.worst_port < ports.size {
+    known.worst_port
+  } else {
+    0
+  }
+
   for at, clock in clocks {
     invariant best == if winner is some(found) { found.score } else { record }
 

@@ -12,7 +12,10 @@ import ./tally { Tally }
 import ./tree { Tree }
 import ./walk { Walk }
 
+// A whole round is worked through before an exact plan in it is noticed. These keep it short.
 const batches_per_round = 64
+const moves_per_batch = 1 << 14
+const tunings_per_batch = 1 << 15
 
 pub type BatchSize = Int where 1 <= it <= 1 << 20
 
@@ -66,10 +69,10 @@ pub fn choose(tree: Tree, goal: Goal, batch_size: BatchSize = 4096) -> Choice {
   claim fails == every i in 0..settings.size { score_at(tree, goal, i) is none }
   claim (fails walk.NoSetting(_)) == (settings.size == 0)
 
-  var walk = Walk.start(tree), has_more = true, examined: Size = 0
+  var walk = Walk.start(tree), examined: Size = 0
   var record: Score? = none, factors = List<Factor>(), position: Size = 0, total: Tally? = none
-  while has_more {
-    invariant is_at(tree, walk, has_more, examined) and examined <= settings.size
+  while walk.seek(tree) {
+    invariant walk.position(tree) == examined
 
     // The record is the first best of the settings so far.
     invariant leads(tree, goal, examined, record, position)
@@ -83,29 +86,21 @@ pub fn choose(tree: Tree, goal: Goal, batch_size: BatchSize = 4096) -> Choice {
 
     spec first = examined
     spec earlier = record
-    var starts = List<Walk>()
-    while has_more and starts.size < batches_per_round {
-      invariant is_at(tree, walk, has_more, first + starts.size * batch_size)
-      invariant every at, start in starts { start.position(tree) == first + at * batch_size }
-
-      starts.push(walk)
-      has_more = walk.advance(tree, batch_size)
-    }
-
-    batches = examine_all(tree, goal, starts, batch_size, record)
+    legs = next_round(tree, edit walk, min(batch_size, prudent_size(tree, goal, examined)))
+    batches = examine_all(tree, goal, legs, record)
     for at, batch in batches {
-      invariant examined == min(first + at * batch_size, settings.size)
+      invariant examined == end_of(tree, first, legs[..at])
 
       // The record is the best so far, so it's at least as good as the one that this batch had.
       invariant leads(tree, goal, examined, record, position)
         and not outranks(earlier, record, goal)
 
-      proof merge(tree, goal, examined, earlier, record, position, batch)
-      end = Size.of(examined + batch.size) else too_many_settings(tree)
+      proof merge(tree, goal, examined, earlier, record, position, legs[at].size, batch)
+      end = Size.of(examined + legs[at].size) else too_many_settings(tree)
       if batch.winner is some(winner) and winner.score.beats(record, goal) {
         record = winner.score
         position = examined + winner.at
-        factors = factors_after(tree, starts[at], winner.at)
+        factors = factors_after(tree, legs[at].start, winner.at)
         if winner.score.worst_error.numerator == 0 {
           // Nothing outranks a setting with no error, so it also leads those that weren't examined.
           prove leads(tree, goal, settings.size, record, position)
@@ -170,63 +165,98 @@ pub fn too_many_settings(tree: Tree) -> never {
   panic("more than 2^56 shared settings were examined")
 }
 
-data Batch { size: Size, winner: score.Winner?, tally: Tally? }
+// How many settings a batch can have without keeping an exact plan waiting on a great many ports.
+fn prudent_size(tree: Tree, goal: Goal, examined: Size) -> Size {
+  claim result > 0
 
-fn examine_all(
-  tree: Tree,
-  goal: Goal,
-  starts: [Walk],
-  count: BatchSize,
-  record: Score?,
-) -> List<Batch> {
-  proved require every start in starts { start.position(tree) is not none }
-  claim never panics
-  claim result.size == starts.size
-  claim every at, batch in result {
-    starts[at].position(tree) is some(first) and is_batch(tree, goal, first, count, record, batch)
-  }
+  size = max(tunings_per_batch / tree.ports.size, 1)
 
-  parallel.map(starts, start => examine(tree, goal, start, count, record))
+  // Without a tally, a setting may cost just one tuning, and small batches would then waste time.
+  // So they grow, but a round adds at most a quarter to the settings so far.
+  if goal is :smallest_error { max(size, examined / (4 * batches_per_round)) } else { size }
 }
 
-fn examine(tree: Tree, goal: Goal, start: Walk, count: BatchSize, record: Score?) -> Batch {
-  proved require start.position(tree) is not none
-  spec first = start.position(tree) else 0
-  claim never panics
-  claim is_batch(tree, goal, first, count, record, result)
+// The settings for one batch: the next `size` from where `start` is.
+data Leg { start: Walk, size: BatchSize }
 
-  clocks = clocks_from(tree, start, count)
+// Takes the walk through the next round's settings, and divides them into legs.
+fn next_round(tree: Tree, edit walk: Walk, batch_size: BatchSize) -> List<Leg> {
+  proved require walk.is_at_setting(tree)
+  spec first = (old walk).position(tree) else 0
+  claim never panics
+  claim terminates
+  claim are_in_line(tree, first, result)
+  claim walk.position(tree) == end_of(tree, first, result) and end_of(tree, first, result) > first
+
+  // A leg begins with a copy of the walk, so in a very long chain it needs more moves to pay off.
+  moves = max(moves_per_batch, tree.stages.size)
+  var legs = List<Leg>()
+  for tried in 0..batches_per_round {
+    invariant are_in_line(tree, first, legs) and walk.position(tree) == end_of(tree, first, legs)
+    invariant if tried == 0 {
+      walk.is_at_setting(tree) and legs.size == 0
+    } else {
+      end_of(tree, first, legs) > first
+    }
+
+    start = copy walk
+    size = walk.scout(tree, batch_size, moves)
+    if size > 0 { legs.push(Leg { start, size }) }
+  }
+
+  legs
+}
+
+data Batch { winner: score.Winner?, tally: Tally? }
+
+fn examine_all(tree: Tree, goal: Goal, legs: [Leg], record: Score?) -> List<Batch> {
+  proved require every leg in legs { is_leg(tree, leg) }
+  claim never panics
+  claim result.size == legs.size
+  claim every at, batch in result {
+    legs[at].start.position(tree) is some(first)
+      and is_batch(tree, goal, first, legs[at].size, record, batch)
+  }
+
+  parallel.map(legs, leg => examine(tree, goal, leg, record))
+}
+
+fn examine(tree: Tree, goal: Goal, leg: Leg, record: Score?) -> Batch {
+  proved require is_leg(tree, leg)
+  spec first = leg.start.position(tree) else 0
+  claim never panics
+  claim is_batch(tree, goal, first, leg.size, record, result)
+
+  clocks = clocks_of(tree, leg)
   prove clocks == setting.clocks(tree)[first..first + clocks.size]
   prove every i in first..first + clocks.size {
     score_at(tree, goal, i) == score_for(goal, tree.ports, clocks[i - first])
   }
 
   match goal {
-    :smallest_error => Batch {
-      size: clocks.size,
-      winner: score.best_clock(tree.ports, clocks, record),
-      tally: none,
-    }
+    :smallest_error => Batch { winner: score.best_clock(tree.ports, clocks, record), tally: none }
     :fit(kept) => {
       found = fit.survey(tree.ports, kept, clocks, record)
-      Batch { size: clocks.size, winner: found.winner, tally: found.tally }
+      Batch { winner: found.winner, tally: found.tally }
     }
   }
 }
 
-// Returns the clocks of the next `count` settings, or of as many as there are.
-fn clocks_from(tree: Tree, start: Walk, count: BatchSize) -> List<Frequency> {
-  proved require start.position(tree) is not none
-  spec first = start.position(tree) else 0
+// It stops at the leg's last setting, and never looks for the one after it.
+fn clocks_of(tree: Tree, leg: Leg) -> List<Frequency> {
+  proved require is_leg(tree, leg)
+  spec first = leg.start.position(tree) else 0
   claim never panics
-  claim result.size == min(count, setting.all(tree).size - first)
+  claim result.size == leg.size
   claim every at, clock in result { setting.output(tree, setting.all(tree)[first + at]) == clock }
 
-  var walk = copy start, clocks: List<Frequency> = [start.clock(tree)]
-  while clocks.size < count {
-    invariant 1 <= clocks.size <= count and walk.position(tree) == first + clocks.size - 1
+  var walk = copy leg.start
+  _ = walk.seek(tree)
+  var clocks: List<Frequency> = [walk.clock(tree)]
+  while clocks.size < leg.size {
+    invariant 1 <= clocks.size <= leg.size and walk.position(tree) == first + clocks.size - 1
 
-    if not walk.advance(tree) { break }
+    walk.advance(tree, 1)
     clocks.push(walk.clock(tree))
   }
 
@@ -239,6 +269,6 @@ fn factors_after(tree: Tree, start: Walk, count: Size) -> List<Factor> {
   claim if start.position(tree) is some(first) { result == setting.all(tree)[first + count] }
 
   var walk = copy start
-  if count > 0 and not walk.advance(tree, count) { panic("the walk reached this setting before") }
+  walk.advance(tree, count)
   walk.factors(tree)
 }

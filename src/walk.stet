@@ -7,8 +7,9 @@ import ./setting
 import ./stage { Factor }
 import ./tree { Tree }
 
-// A position in the walk, with one level for each stage. A copy goes on independently.
-pub type Walk { levels: List<Level> = [] }
+// A position in the walk. At a setting it has a level for each stage, and on the way to the next
+// it has fewer. A copy goes on independently.
+pub type Walk { levels: List<Level> = [], is_over: Bool = false }
 
 data Level { factor: Factor, last_factor: Factor, input: Frequency }
 
@@ -20,40 +21,46 @@ pub fn Walk.start(tree: Tree) -> Walk {
   claim never panics
   claim terminates
   claim fails == (setting.all(tree).size == 0)
-  claim if succeeds { result.position(tree) == 0 }
+  claim if succeeds { result.position(tree) == 0 and result.is_at_setting(tree) }
 
   var walk = Walk {}
-  if not walk.fill(tree) { fail NoSetting {} }
+  if not walk.seek(tree) { fail NoSetting {} }
   walk
 }
 
-// Where the walk is in `setting.all(tree)`. It's none if the walk is over, or is another tree's.
+// How many of `setting.all(tree)` the walk has left behind. It's none if it's another tree's walk.
 pub spec fn Walk.position(self, tree: Tree) -> Int? {
   opaque
 
-  claim if result is some(at) { 0 <= at < setting.all(tree).size }
+  claim if result is some(at) { 0 <= at <= setting.all(tree).size }
 
+  if @is_over { return setting.all(tree).size }
   at = setting.all(tree).size - ahead(tree, @levels).size
-  is_at_setting = is_path(tree, @levels) and @levels.size == tree.stages.size
-  if is_at_setting
-      and 0 <= at < setting.all(tree).size
-      and ahead(tree, @levels) == setting.all(tree)[at..] {
+  if is_path(tree, @levels) and at >= 0 and ahead(tree, @levels) == setting.all(tree)[at..] {
     at
   } else {
     none
   }
 }
 
+pub spec fn Walk.is_at_setting(self, tree: Tree) -> Bool {
+  not @is_over
+    and @levels.size == tree.stages.size
+    and @position(tree) is some(at)
+    and at < setting.all(tree).size
+}
+
 pub fn Walk.factors(self, tree: Tree) -> List<Factor> {
+  proved require @is_at_setting(tree)
   claim if @position(tree) is some(at) { result == setting.all(tree)[at] }
 
-  proof if @position(tree) is not none { at_setting(tree, @levels) }
+  proof at_setting(tree, @levels)
   @levels.map(level => level.factor)
 }
 
 // Returns the clock that the ports share at this setting.
 pub fn Walk.clock(self, tree: Tree) -> Frequency {
-  proved require @position(tree) is not none
+  proved require @is_at_setting(tree)
   claim never panics
   claim if @position(tree) is some(at) { setting.output(tree, setting.all(tree)[at]) == result }
 
@@ -73,67 +80,116 @@ fn Walk.output(self, tree: Tree) -> Frequency {
   tree.stages[@levels.size - 1].output(level.input, level.factor)
 }
 
-// Moves on by `count` settings, and passes over a run of the last stage's factors in one step.
-// Returns false if there weren't that many, and then the walk is over.
-pub fn Walk.advance(edit self, tree: Tree, count: Size = 1) -> Bool {
-  proved require count > 0 and @position(tree) is not none
+// Goes on to the next setting, unless it's at one, however far that is. Returns false if there's
+// none left.
+pub fn Walk.seek(edit self, tree: Tree) -> Bool {
+  proved require @position(tree) is not none
+  claim never panics
+  claim terminates
+  claim @position(tree) == (old self).position(tree)
+  claim if result { @is_at_setting(tree) } else { @position(tree) == setting.all(tree).size }
+
+  while not @is_over and @levels.size < tree.stages.size {
+    invariant @position(tree) == (old self).position(tree)
+    decreases if @is_over { 0 } else { tries_left(tree, @levels) }
+
+    @try_stage(tree)
+  }
+
+  proof if not @is_over { at_setting(tree, @levels) }
+  not @is_over
+}
+
+// Leaves `count` settings behind, and goes on to the next, which has to exist.
+pub fn Walk.advance(edit self, tree: Tree, count: Size) {
+  proved require @position(tree) is some(at) and at + count < setting.all(tree).size
   spec target = ((old self).position(tree) else 0) + count
   claim never panics
   claim terminates
-  claim result == (target < setting.all(tree).size)
-  claim if result { @position(tree) == target }
+  claim @position(tree) == target and @is_at_setting(tree)
 
   var left = count
-  while edit @levels.last() is some(level) {
-    invariant is_path(tree, @levels) and @levels.size == tree.stages.size
-    invariant ahead(tree, @levels) == setting.all(tree)[target - left..]
+  while @seek(tree) and left > 0 {
+    invariant @position(tree) == target - left
     decreases left
 
-    spec before = @levels
-    rest_of_run = level.last_factor - level.factor
-    proof leave_run(tree, before, rest_of_run)
-    if left <= rest_of_run {
-      level.factor += left
-      proof pass_over(tree, before, @levels, left)
-      return true
-    }
-
-    left -= rest_of_run + 1
-    _ = @levels.pop()
-    if not (@carry(tree) and @fill(tree)) { break }
+    left -= @pass_run(tree, left)
   }
-
-  false
 }
 
-// Gives each remaining stage its first allowed factor, and backs up from one that has none.
-fn Walk.fill(edit self, tree: Tree) -> Bool {
-  proved require is_path(tree, @levels)
+// Leaves up to `count` settings behind, and returns how many. Any number of dead ends may lie
+// between two settings, so it stops after `moves` moves, wherever it is.
+pub fn Walk.scout(edit self, tree: Tree, count: Size, moves: Size) -> Size {
+  proved require @position(tree) is not none
+  spec first = (old self).position(tree) else 0
   claim never panics
   claim terminates
-  claim if result {
-    is_path(tree, @levels)
-      and @levels.size == tree.stages.size
-      and ahead(tree, @levels) == ahead(tree, old @levels)
-  } else {
-    ahead(tree, old @levels).size == 0
-  }
+  claim result <= count and @position(tree) == first + result
+  claim if (old self).is_at_setting(tree) and count > 0 and moves > 0 { result > 0 }
 
-  while tree.stages.get(@levels.size) is some(next) {
-    invariant is_path(tree, @levels) and ahead(tree, @levels) == ahead(tree, old @levels)
-    decreases tries_left(tree, @levels)
+  var passed: Size = 0
+  for move in 0..moves {
+    invariant passed <= count and @position(tree) == first + passed
+    invariant if (old self).is_at_setting(tree) and passed == 0 {
+      move == 0 and @is_at_setting(tree)
+    }
 
-    input = @output(tree)
-    allowed = next.allowed_factors(input)
-    proof add_level(tree, @levels, input, allowed)
-    if allowed is some(factors) {
-      @levels.push(Level { factor: factors.first, last_factor: factors.last, input })
-    } else if not @carry(tree) {
-      return false
+    if @is_over or passed == count { break }
+    if @levels.size < tree.stages.size {
+      @try_stage(tree)
+    } else {
+      passed += @pass_run(tree, count - passed)
     }
   }
 
-  true
+  passed
+}
+
+// Leaves up to `count` settings behind in one move, as far as the last stage's factors run, and
+// returns how many.
+fn Walk.pass_run(edit self, tree: Tree, count: Size) -> Size {
+  proved require @position(tree) is not none and not @is_over
+  proved require @levels.size == tree.stages.size and count > 0
+  claim never panics
+  claim terminates
+  claim 0 < result <= count and @position(tree) == ((old self).position(tree) else 0) + result
+
+  spec before = @levels
+  proof at_setting(tree, before)
+  edit level = @levels.last() else {
+    @is_over = true
+    return 1
+  }
+
+  rest_of_run = level.last_factor - level.factor
+  proof leave_run(tree, before, rest_of_run)
+  if count <= rest_of_run {
+    level.factor += count
+    proof pass_over(tree, before, @levels, count)
+    return count
+  }
+
+  _ = @levels.pop()
+  @is_over = not @carry(tree)
+  rest_of_run + 1
+}
+
+// Gives the next stage its first allowed factor, or backs up if it has none.
+fn Walk.try_stage(edit self, tree: Tree) {
+  proved require @position(tree) is not none and not @is_over and @levels.size < tree.stages.size
+  claim never panics
+  claim terminates
+  claim @position(tree) == (old self).position(tree)
+  claim @is_over or tries_left(tree, @levels) < tries_left(tree, old @levels)
+
+  input = @output(tree)
+  allowed = tree.stages[@levels.size].allowed_factors(input)
+  proof add_level(tree, @levels, input, allowed)
+  if allowed is some(factors) {
+    @levels.push(Level { factor: factors.first, last_factor: factors.last, input })
+  } else {
+    @is_over = not @carry(tree)
+  }
 }
 
 // Steps the last level that has a factor left, and drops the levels after it.

@@ -68,6 +68,15 @@ END
 # This count was worked out separately, in Python.
 expect_line 'the smallest from 12,599 shared settings'
 
+# Only each 78,125th factor of the divider leads to a setting, so most batches find none.
+"$PROGRAM" > out <<'END'
+crystal 25MHz
+divide prediv bits=26 output=0..25MHz
+multiply pll bits=32 output=14.74592MHz
+port x rate=115201 oversample=16 bits=6/12 tolerance=50ppm
+END
+expect_line 'the smallest from 858 shared settings'
+
 # A hundred thousand stages, and as many ports.
 awk 'BEGIN {
   print "crystal 25MHz"

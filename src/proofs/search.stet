@@ -1,9 +1,20 @@
 // Why the best of the batches' winners is the best setting of all.
 part of search
 
-// The walk is at this position, or else it's over and there are no settings from there on.
-spec fn is_at(tree: Tree, walk: Walk, has_more: Bool, position: Int) -> Bool {
-  if has_more { walk.position(tree) == position } else { position >= setting.all(tree).size }
+spec fn is_leg(tree: Tree, leg: Leg) -> Bool {
+  leg.start.position(tree) is some(first) and first + leg.size <= setting.all(tree).size
+}
+
+// Each leg begins where the one before it ends, so no setting is left out or examined twice.
+spec fn are_in_line(tree: Tree, first: Int, legs: [Leg]) -> Bool {
+  every at, leg in legs {
+    is_leg(tree, leg) and leg.start.position(tree) == end_of(tree, first, legs[..at])
+  }
+}
+
+spec fn end_of(tree: Tree, first: Int, legs: [Leg]) -> Int {
+  leg = legs.last() else return first
+  (leg.start.position(tree) else 0) + leg.size
 }
 
 // `best` is the best score of the first `count` settings, and the one at `at` is the first with it.
@@ -25,17 +36,23 @@ spec fn is_batch(
   record: Score?,
   batch: Batch,
 ) -> Bool {
-  batch.size == min(count, setting.all(tree).size - first)
-    and if batch.winner is some(winner) { winner.at < batch.size }
-    and is_verdict(tree, goal, first, record, batch)
-    and is_tallied(tree, goal, first, first + batch.size, batch.tally)
+  is_verdict(tree, goal, first, count, record, batch)
+    and if batch.winner is some(winner) { winner.at < count }
+    and is_tallied(tree, goal, first, first + count, batch.tally)
 }
 
 // The batch is right about the settings from `first` on, given the record that it had to beat.
-spec fn is_verdict(tree: Tree, goal: Goal, first: Int, record: Score?, batch: Batch) -> Bool {
+spec fn is_verdict(
+  tree: Tree,
+  goal: Goal,
+  first: Int,
+  count: Int,
+  record: Score?,
+  batch: Batch,
+) -> Bool {
   opaque
   best = if batch.winner is some(winner) { winner.score } else { record }
-  every i in first..first + batch.size { not outranks(score_at(tree, goal, i), best, goal) }
+  every i in first..first + count { not outranks(score_at(tree, goal, i), best, goal) }
     and if batch.winner is some(winner) {
       score_at(tree, goal, first + winner.at) == winner.score
         and every i in first..first + winner.at {
@@ -52,18 +69,20 @@ proof fn merge(
   earlier: Score?,
   record: Score?,
   at: Int,
+  count: Int,
   batch: Batch,
 ) {
   require first >= 0,
+    count >= 0,
     leads(tree, goal, first, record, at),
-    is_verdict(tree, goal, first, earlier, batch)
+    is_verdict(tree, goal, first, count, earlier, batch)
   require not outranks(earlier, record, goal)
-  require if batch.winner is some(winner) { winner.at < batch.size }
+  require if batch.winner is some(winner) { winner.at < count }
   claim if batch.winner is some(winner) and outranks(winner.score, record, goal) {
-    leads(tree, goal, first + batch.size, winner.score, first + winner.at)
+    leads(tree, goal, first + count, winner.score, first + winner.at)
       and not outranks(earlier, winner.score, goal)
   } else {
-    leads(tree, goal, first + batch.size, record, at)
+    leads(tree, goal, first + count, record, at)
   }
 
   // What outranks the record outranks every setting that the record leads.

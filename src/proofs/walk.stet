@@ -136,7 +136,7 @@ proof fn add_level(tree: Tree, levels: [Level], input: Frequency, allowed: stage
   }
 }
 
-// Why `fill` ends, although it backs up. This bounds the levels that the walk may still try.
+// Why `seek` ends, although it backs up. This bounds the levels that the walk may still try.
 spec fn tries_left(tree: Tree, levels: [Level]) -> Int {
   tries_below(tree.stages.size - levels.size) + tries_later(tree, levels)
 }
