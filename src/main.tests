@@ -451,6 +451,22 @@ test "a wide divider isn't walked past the values that the next stage can use" w
   })
 }
 
+// A search that tried each setting of the first two stages would run out of time.
+test "two ranges that miss each other are refused at once" with scenarios {
+  input = """
+    crystal 25MHz
+    divide prediv bits=18 output=0..25MHz
+    multiply pll bits=24 output=400MHz..500MHz
+    divide post bits=4 output=260MHz..390MHz
+    divide ahb bits=4 output=0..200MHz
+    divide apb bits=4 output=0..100MHz
+    port console rate=115200 oversample=16 bits=6/12 tolerance=50ppm
+    """
+  with_tool(() => {
+    expect run_command("", input: input) == refusal(3, "no setting keeps post within its limits")
+  })
+}
+
 test "output that's lost exits with 4" with scenarios {
   with_tool(() => {
     process = start_command(each("tree", "--help"))
