@@ -1,6 +1,9 @@
+import random
 import ./description
+import ./frequency { Limits }
 import ./model
 import ./samples
+import ./stage { Factors, Operation }
 
 test "a narrowed tree has the same settings, up to any stage" (seed: u64) {
   sample = each(samples.small_and_wide(seed))
@@ -34,4 +37,60 @@ test "the last stage's limits reach back to the first, and are rounded outward" 
   expect narrow(sample, 3) is some(narrowed)
     and narrowed.stages.map(part => (part.limits.low, part.limits.high))
       == [(2857, 33_334), (20_000, 100_000), (10_000, 20_000)]
+}
+
+// Three factors of up to 6 always divide this, so no limit has to be rounded.
+const unit = 60 * 60 * 60
+
+// Its ranges are of every width, and often miss each other or barely meet.
+fn draw_chain(edit rng: random.Rng) -> List<Stage> {
+  var center = 2000
+  List.filled_by(rng.between(2, 4), at => {
+    operation = Operation.all[rng.below(2)]
+    factors = Factors { first: rng.between(1, 2), last: rng.between(2, 6) }
+    factor = rng.between(factors.first, factors.last)
+    center = if operation is :divide { center / factor + 1 } else { center * factor }
+    low = if rng.below(5) == 0 { 0 } else { center * rng.between(60, 130) / 100 }
+    high = low + 1 + if low == 0 { 3 * center } else { rng.below(center) >> rng.below(6) }
+    limits = Limits { low: low * unit, high: high * unit }
+    Stage { name: "s{at}", operation, bits: 3, offset: 0, factors, limits }
+  })
+}
+
+// Tries every factor of the later stages, and lists the parts of `range` that get through them. The
+// first of those stages takes in `top / bottom` times a frequency of the range.
+fn usable_parts(range: (Int, Int), later: [Stage], top: Int, bottom: Int) -> List<(Int, Int)> {
+  if range.0 > range.1 { return [] }
+  next = later.first() else return [range]
+  var parts = List<(Int, Int)>()
+  for factor in next.factors.first..=next.factors.last {
+    (up, down) = if next.operation is :divide {
+      (top, bottom * factor)
+    } else {
+      (top * factor, bottom)
+    }
+
+    part = (max(range.0, next.limits.low * down / up), min(range.1, next.limits.high * down / up))
+    parts.append(usable_parts(part, later[1..], up, down))
+  }
+
+  parts
+}
+
+test "no range is left with an end that the later stages can't use" (seed: u64) {
+  var rng = random.new(seed)
+  for _ in 0..20 {
+    stages = draw_chain(edit rng)
+    narrowed = narrow(Tree { ..samples.small_tree(seed), stages }, stages.size)
+    for at, part in stages {
+      usable = usable_parts((part.limits.low, part.limits.high), stages[at + 1..], 1, 1)
+      if usable.is_empty() { expect narrowed is none }
+      if narrowed is some(found) {
+        expect found.stages[at].limits.low == usable.map(range => range.0).min()
+        expect found.stages[at].limits.high == usable.map(range => range.1).max()
+      } else if at == 0 {
+        expect usable.is_empty()
+      }
+    }
+  }
 }
