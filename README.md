@@ -154,7 +154,16 @@ The search stops early only for a plan with no error at all. Once it reaches one
 
 `--fit` and `--keep` find every port's divider at every setting, for their counts, so their time grows with the number of ports. With four ports, a long search takes about six times as long. On four faster cores than those above, the example took 8 ms with `--fit` and 4 ms without, 65 million settings took 7 s and 1.2 s, and a billion took 112 s and 19 s.
 
-Factors that are too large or too small for a later stage's limits are skipped, however wide their register is. Those that only fall between a later stage's steps, or miss by less than 0.001 Hz, are still tried, at about 40 million a second, and aren't counted as settings. So where an `output` is a single value or close to it, it's the earlier stages that have to be narrowed.
+Before the search, each stage's `output` is cut back at both ends to what the later stages can use, however wide their registers are. So ranges that miss each other are refused at once, and ones that barely meet are as quick as if you had narrowed them.
+
+These searches can still take minutes, and print nothing meanwhile. Factors that lead to no setting are tried at tens of millions a second, and aren't counted.
+
+| What's slow | What to narrow |
+|-|-|
+| An `output` that's a single value or close to it, after wide stages, with no exact plan or a late one | The earlier stages' `factors` or `output` |
+| Many settings that only a port's `output` rules out | The last stage's `output`, to what that port can use |
+| A range of which the later stages can use both ends but little between, as `400MHz..500MHz` is before a divider held to `249.9MHz..400.1MHz` | That range, to one end for each run |
+| Ranges that miss or barely meet, with several wide-open stages between them. The cutting follows only so many combinations of factors: about 40,000 in a chain of five stages, and 10,000 in one of ten | The `output` of the stages between, above all a low end of 0 |
 
 ## What's proved, and what's tested
 The proofs begin with the tree that was read from the description, and end with the numbers that go into the report. Reading the description and the options, and writing the report, are only tested. So is the last step to the `rate` column, which divides a port's output by its `oversample`.
@@ -179,6 +188,6 @@ Checked on every run: that the report never divides by zero. It reduces fraction
 Only tested, on drawn trees that are either small or have numbers of every size up to the bounds:
 - Reading the description: widths, offsets, factors, units, limits and defaults. Each tree is written out in a random style, and has to be read back the same. Names are drawn too, to see that no two rows are printed under the same one. So are ranges in every pair of units, to see which are refused, and that a unit that's written once never loosens a limit. Line endings are drawn, to see that they change neither the tree nor a mistake's line number. So are comments, to see that no line break in one hides a stage or a port. Other refusals are tested by examples, which include each bound and one step past it.
 - Printing: that each number is in its place with the right digits, the lowest terms of the `exactly` columns, the closing lines, the message when there's no plan, and exit codes 0, 1 and 3. The whole command is run on each tree's text, with neither option, with `--fit` and with drawn ports to keep, and every word is compared with a slow model in big integers. The columns' alignment, other spellings of a kept name, and exit codes 2 and 4, are tested by examples.
-- That the search is quick when a 32-bit stage is only held in by a later stage's limits. It can still be slow if those are a single value, as [Speed](#speed) says.
+- That the search is quick when a wide stage is only held in by a later stage's limits, or their ranges miss or barely meet. Chains of ranges are drawn, to see that none is left with a useless end. [Speed](#speed) says what can still be slow.
 - That an exact plan doesn't wait on the factors that come after it.
 - That of two dividers with the same error a port gets the slower, and that M and N are in lowest terms before any offset is subtracted.

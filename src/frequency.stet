@@ -22,3 +22,24 @@ pub const no_limits = Limits { low: 0, high: max_millihertz }
 pub spec fn is_within(limits: Limits, numerator: Int, denominator: Int) -> Bool {
   limits.low * denominator <= numerator <= limits.high * denominator
 }
+
+pub spec fn Limits.contains(self, part: Limits) -> Bool { @low <= part.low and part.high <= @high }
+
+pub spec fn is_covered(parts: [Limits], clock: Frequency) -> Bool {
+  any part in parts { is_within(part, clock.numerator, clock.divisor) }
+}
+
+// Returns the narrowest limits that contain all the parts, or none if there are no parts.
+pub fn span(parts: [Limits]) -> Limits? {
+  claim never panics
+  claim (result is none) == (parts.size == 0)
+  claim if result is some(whole) {
+    every part in parts { whole.contains(part) }
+      and any part in parts { part.low == whole.low }
+      and any part in parts { part.high == whole.high }
+  }
+
+  lowest = try parts.min_by(part => part.low)
+  highest = try parts.max_by(part => part.high)
+  Limits { low: lowest.low, high: highest.high }
+}

@@ -467,6 +467,22 @@ test "two ranges that miss each other are refused at once" with scenarios {
   })
 }
 
+// The last stage needs the PLL's output times between 37.1 and 37.6.
+test "ranges that miss are refused at once, with wide stages between them" with scenarios {
+  input = """
+    crystal 25MHz
+    divide prediv bits=18 output=0..25MHz
+    multiply pll bits=20 output=173MHz..174.73MHz
+    multiply a bits=16 output=0..50GHz
+    multiply b bits=8 output=0..3210919806
+    multiply c bits=30 output=6488436927..6494925363
+    port console rate=115200 oversample=16 bits=6/12 tolerance=50ppm
+    """
+  with_tool(() => {
+    expect run_command("", input: input) == refusal(3, "no setting keeps c within its limits")
+  })
+}
+
 test "output that's lost exits with 4" with scenarios {
   with_tool(() => {
     process = start_command(each("tree", "--help"))

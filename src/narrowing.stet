@@ -2,11 +2,14 @@
 // at one stage at a time, so it would otherwise try every factor that leads to a dead end.
 part proofs/narrowing
 
-import ./frequency
+import ./frequency { Frequency, Limits }
 import ./setting
 import ./stage { Factor, Stage }
 import ./tree { Tree, bound_grows, divisor_bound }
 import ./walk { Walk }
+
+// Narrowing handles about this many parts of ranges at most, over all the stages.
+const most_parts = 1 << 20
 
 // Returns the tree with just its first `count` stages, and their limits narrowed. If it's none,
 // those stages have no allowed setting.
@@ -25,23 +28,26 @@ pub fn narrow(tree: Tree, count: Size) -> Tree? {
     own_limits_keep(tree, count, factors)
   }
 
+  // These are the parts of a stage's range that the later stages can use. The walk only needs their
+  // span, but an end of an earlier range may be useless because it leads into a gap between them.
+  var usable: List<Limits> = [stages.last()?.limits else frequency.no_limits]
   for at in reverse 1..count {
     // Narrower limits gain no setting.
     invariant stages.size == count and is_narrower(tree, stages)
 
     // And they lose none.
     invariant every factors: List<Factor> { keeps(tree, stages, factors) }
+    invariant every factors: List<Factor> { covers(tree, count, at, usable, factors) }
 
-    prove every factors: List<Factor> {
-      if factors.size == count and setting.output(tree, factors) is not none {
-        stages[at].usable_inputs(stages[at - 1].limits) is some(usable)
-          and passes(tree, factors[..at], usable)
-      }
-    } by {
-      input_is_usable(tree, stages, at, factors)
+    // Each stage may add parts, and each of those may be carried through all the others.
+    most = most_parts / count / count
+    spec outputs = usable
+    usable = usable_inputs(stages[at], stages[at - 1].limits, usable, most)
+    prove every factors: List<Factor> { covers(tree, count, at, usable, factors) } by {
+      input_is_usable(tree, stages, at, outputs, usable, factors)
     }
 
-    stages[at - 1].limits = try stages[at].usable_inputs(stages[at - 1].limits)
+    stages[at - 1].limits = try frequency.span(usable)
   }
 
   proof same_divisor_bound(tree, stages, count)
@@ -56,6 +62,25 @@ pub fn narrow(tree: Tree, count: Size) -> Tree? {
   }
 
   narrowed
+}
+
+// Returns the parts of `inputs` that the stage can take into any of `outputs`. After `most` parts,
+// it gives just one for each output. Small factors come first, and they have the widest gaps.
+fn usable_inputs(part: Stage, inputs: Limits, outputs: [Limits], most: Size) -> List<Limits> {
+  claim never panics
+  claim terminates
+  claim every range in result { inputs.contains(range) }
+  claim are_all_inputs(part, inputs, outputs, result)
+
+  var found = List<Limits>()
+  for at, range in outputs {
+    invariant every other in found { inputs.contains(other) }
+    invariant are_all_inputs(part, inputs, outputs[..at], found)
+
+    found.append(part.usable_inputs(inputs, range, max(most - found.size, 0)))
+  }
+
+  found
 }
 
 // No setting is lost or gained, and each gives the same clock.

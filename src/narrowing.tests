@@ -1,6 +1,5 @@
 import random
 import ./description
-import ./frequency { Limits }
 import ./model
 import ./samples
 import ./stage { Factors, Operation }

@@ -6,8 +6,7 @@ spec fn is_narrower(tree: Tree, stages: [Stage]) -> Bool {
   stages.size <= tree.stages.size and every at, part in stages {
     part.operation == tree.stages[at].operation
       and part.factors == tree.stages[at].factors
-      and tree.stages[at].limits.low <= part.limits.low
-      and part.limits.high <= tree.stages[at].limits.high
+      and tree.stages[at].limits.contains(part.limits)
   }
 }
 
@@ -18,7 +17,7 @@ spec fn keeps(tree: Tree, stages: [Stage], factors: [Factor]) -> Bool {
   }
 }
 
-spec fn passes(tree: Tree, factors: [Factor], limits: frequency.Limits) -> Bool {
+spec fn passes(tree: Tree, factors: [Factor], limits: Limits) -> Bool {
   setting.output(tree, factors) is some(clock)
     and frequency.is_within(limits, clock.numerator, clock.divisor)
 }
@@ -34,17 +33,41 @@ proof fn own_limits_keep(tree: Tree, count: Int, factors: [Factor]) {
   }
 }
 
-// An allowed setting gives each stage an input that it can use.
-proof fn input_is_usable(tree: Tree, stages: [Stage], at: Int, factors: [Factor]) {
-  require is_narrower(tree, stages), keeps(tree, stages, factors), 0 < at < stages.size
-  claim if factors.size == stages.size and setting.output(tree, factors) is not none {
-    stages[at].usable_inputs(stages[at - 1].limits) is some(usable)
-      and passes(tree, factors[..at], usable)
+// If the tree allows these `count` factors, the first `depth` give an output in one of the parts.
+spec fn covers(tree: Tree, count: Int, depth: Int, parts: [Limits], factors: [Factor]) -> Bool {
+  if 0 <= depth <= factors.size == count and setting.output(tree, factors) is not none {
+    setting.output(tree, factors[..depth]) is some(clock) and frequency.is_covered(parts, clock)
   }
+}
+
+// `found` has each of `inputs` that the stage can take into one of `outputs`.
+spec fn are_all_inputs(part: Stage, inputs: Limits, outputs: [Limits], found: [Limits]) -> Bool {
+  every range in outputs {
+    every input: Frequency, factor: Factor {
+      if stage.links(part, input, factor, inputs, range) { frequency.is_covered(found, input) }
+    }
+  }
+}
+
+// An allowed setting gives each stage an input that it can use.
+proof fn input_is_usable(
+  tree: Tree,
+  stages: [Stage],
+  at: Int,
+  outputs: [Limits],
+  inputs: [Limits],
+  factors: [Factor],
+) {
+  require is_narrower(tree, stages), keeps(tree, stages, factors), 0 < at < stages.size
+  require covers(tree, stages.size, at + 1, outputs, factors)
+  require are_all_inputs(stages[at], stages[at - 1].limits, outputs, inputs)
+  claim covers(tree, stages.size, at, inputs, factors)
 
   if factors.size == stages.size and setting.output(tree, factors) is not none {
     prove passes(tree, factors[..at], stages[at - 1].limits)
-    prove passes(tree, factors[..at + 1], stages[at].limits)
+    prove setting.output(tree, factors[..at]) is some(input) and any range in outputs {
+      stage.links(stages[at], input, factors[at], stages[at - 1].limits, range)
+    }
   }
 }
 
