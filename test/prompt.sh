@@ -28,6 +28,17 @@ awk 'BEGIN {
 }' > tree
 expect_prompt 'stopped after 1 shared setting'
 
+# The first port rules out each setting before it, but those after it need every port tuned.
+awk 'BEGIN {
+  print "crystal 1Hz"
+  print "multiply pll bits=32 output=0..1GHz"
+  for (i = 0; i < 5000; i++) {
+    rate = 2000000 - i
+    print "port p" i " rate=" rate " bits=32/32 tolerance=1ppm output=" rate "Hz..1GHz"
+  }
+}' > tree
+expect_prompt 'stopped after 2,000,000 shared settings'
+
 # Each setting after it has twenty thousand stages to pass through.
 awk 'BEGIN {
   print "crystal 25MHz"
