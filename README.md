@@ -150,7 +150,7 @@ The arithmetic has a fixed width, so a description is refused if it goes past th
 ## Speed
 On four cores the example takes 6 ms, 65 million shared settings take 2.5 s, and a billion take 37 s. If it takes too long, narrow a stage's `factors` or `output`.
 
-The search stops early only for a plan with no error at all. Once it reaches one, that's printed within about a second, however many factors come after it. With thousands of ports and neither option, a search that has already run for long may take up to about a quarter as long again.
+The search stops early only for a plan with no error at all. Once it reaches one, that's printed within about a second, however many factors come after it. With tens of thousands of ports, that can be a few seconds.
 
 `--fit` and `--keep` find every port's divider at every setting, for their counts, so their time grows with the number of ports. With four ports, a long search takes about six times as long. On four faster cores than those above, the example took 8 ms with `--fit` and 4 ms without, 65 million settings took 7 s and 1.2 s, and a billion took 112 s and 19 s.
 

@@ -1,6 +1,7 @@
 // Ranks shared clocks by how well the ports fit their tolerances.
 part proofs/fit
 
+import ./budget { Budget }
 import ./fraction { Fraction }
 import ./frequency { Frequency }
 import ./score { Goal, Score, Winner, outranks }
@@ -13,20 +14,24 @@ pub data Survey { winner: Winner?, tally: Tally? }
 
 // The tally needs every port's error at every clock, so unlike `score.best_clock`, this can't give
 // up on a clock that has lost.
-pub fn survey(ports: [SerialPort], kept: Set<Size>, clocks: [Frequency], record: Score?) -> Survey {
+pub fn survey(
+  ports: [SerialPort],
+  kept: Set<Size>,
+  clocks: [Frequency],
+  record: Score?,
+  edit work: Budget,
+) -> Survey {
   spec fit = Goal.fit(kept)
   claim never panics
   claim terminates
-  claim tally.is_right(ports, clocks, result.tally)
-  claim every clock in clocks {
-    not outranks(
-      score_at(ports, kept, clock),
-      if result.winner is some(found) { found.score } else { record },
-      fit,
-    )
+  claim if fails { clocks.size > 1 }
+  claim if succeeds { tally.is_right(ports, clocks, result.tally) }
+  claim if succeeds {
+    best = if result.winner is some(found) { found.score } else { record }
+    every clock in clocks { not outranks(score_at(ports, kept, clock), best, fit) }
   }
 
-  claim if result.winner is some(found) {
+  claim if succeeds and result.winner is some(found) {
     found.at < clocks.size
       and score_at(ports, kept, clocks[found.at]) == found.score
       and every i in 0..found.at { outranks(found.score, score_at(ports, kept, clocks[i]), fit) }
@@ -48,7 +53,10 @@ pub fn survey(ports: [SerialPort], kept: Set<Size>, clocks: [Frequency], record:
         }
     }
 
-    if not tune_all(ports, clock, edit errors) {
+    work.check(at)
+    has_dividers = tune_all(ports, clock, edit errors)
+    work.spend(errors.size)
+    if not has_dividers {
       proof tally.join_is_right(ports, clocks[..at], [clock], total, none)
       continue
     }

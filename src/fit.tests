@@ -12,13 +12,14 @@ fn port_at(rate: Int, percent: Int, slowest: u32 = 1) -> SerialPort {
   }
 }
 
+fn survey_of(ports: [SerialPort], rates: [Int], kept: [Size] = []) -> Survey {
+  var work = Budget { tunings: ports.size * rates.size }
+  clocks = rates.map(rate => Frequency { numerator: rate, divisor: 1 })
+  survey(ports, Set.of(kept), clocks, none, edit work)
+}
+
 fn winner_among(ports: [SerialPort], rates: [Int], kept: [Size] = []) -> Size? {
-  survey(
-    ports,
-    Set.of(kept),
-    rates.map(rate => Frequency { numerator: rate, divisor: 1 }),
-    none,
-  ).winner?.at
+  survey_of(ports, rates, kept).winner?.at
 }
 
 test "fewer flags win, however far off the flagged port is" {
@@ -51,10 +52,9 @@ test "a clock that flags a kept port never wins, however many others it passes" 
 
 test "a clock that leaves one port with no divider adds nothing to another port's tally" {
   limited = SerialPort { ..port_at(120, 10), limits: frequency.Limits { low: 110, high: 200 } }
-  clocks = [100, 110, 150].map(rate => Frequency { numerator: rate, divisor: 1 })
-  expect survey([port_at(100, 10), limited], Set(), clocks, none).tally is some(total)
+  expect survey_of([port_at(100, 10), limited], [100, 110, 150]).tally is some(total)
     and total.all_pass == 1
     and total.ports[0].passes == 1
     and total.ports[0].smallest_error == Fraction { numerator: 10, denominator: 100 }
-  expect survey([port_at(100, 10), limited], Set(), clocks[..1], none).tally is none
+  expect survey_of([port_at(100, 10), limited], [100]).tally is none
 }

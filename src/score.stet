@@ -1,4 +1,5 @@
 // Ranks shared clocks by how well the ports can be tuned from them.
+import ./budget { Budget }
 import ./fraction { Fraction }
 import ./frequency { Frequency }
 import ./serial { SerialPort }
@@ -106,24 +107,27 @@ pub spec fn is_no_worse(first: Score?, second: Score?) -> Bool {
 pub data Winner { at: Size, score: Score }
 
 // Returns the first clock that's best for `smallest_error`, or none if no clock beats `record`.
-pub fn best_clock(ports: [SerialPort], clocks: [Frequency], record: Score?) -> Winner? {
+pub fn best_clock(
+  ports: [SerialPort],
+  clocks: [Frequency],
+  record: Score?,
+  edit work: Budget,
+) -> Winner? {
   require ports.size > 0
   claim never panics
   claim terminates
-  claim if result is some(found) {
+  claim if fails { clocks.size > 1 }
+  claim if succeeds and result is some(found) {
     found.at < clocks.size and Score.of(ports, clocks[found.at]) == found.score
   }
 
   // Skipping clocks never loses a better one.
-  claim every clock in clocks {
-    not outranks(
-      Score.of(ports, clock),
-      if result is some(found) { found.score } else { record },
-      :smallest_error,
-    )
+  claim if succeeds {
+    best = if result is some(found) { found.score } else { record }
+    every clock in clocks { not outranks(Score.of(ports, clock), best, :smallest_error) }
   }
 
-  claim if result is some(found) {
+  claim if succeeds and result is some(found) {
     outranks(found.score, record, :smallest_error) and every i in 0..found.at {
       outranks(found.score, Score.of(ports, clocks[i]), :smallest_error)
     }
@@ -153,14 +157,15 @@ pub fn best_clock(ports: [SerialPort], clocks: [Frequency], record: Score?) -> W
       }
     }
 
-    if best is some(known) {
-      if misses(ports[hardest], clock, known.worst_error) { continue }
-      if ports.find_where(serial => misses(serial, clock, known.worst_error)) is some(found) {
-        hardest = found
-        continue
-      }
+    work.check(at)
+    if rules_out(ports[hardest], clock, best) { continue }
+    if ports.find_where(serial => rules_out(serial, clock, best)) is some(found) {
+      work.spend(found)
+      hardest = found
+      continue
     }
 
+    work.spend(ports.size)
     score = Score.of(ports, clock) else continue
     if not score.beats(best, :smallest_error) { continue }
     prove every i in 0..at {
@@ -178,9 +183,12 @@ pub fn best_clock(ports: [SerialPort], clocks: [Frequency], record: Score?) -> W
 }
 
 // Whether no divider brings the port within this error.
-fn misses(serial: SerialPort, clock: Frequency, error: Fraction) -> Bool {
-  claim result == not (serial.tune(clock) is some(best) and fraction.is_at_most(best.error, error))
+spec fn misses(serial: SerialPort, clock: Frequency, error: Fraction) -> Bool {
+  not (serial.tune(clock) is some(best) and fraction.is_at_most(best.error, error))
+}
 
+// Whether this port alone shows that the clock can't beat the record.
+fn rules_out(serial: SerialPort, clock: Frequency, record: Score?) -> Bool {
   tuning = serial.tune(clock) else return true
-  error.is_less(tuning.error)
+  record is some(known) and known.worst_error.is_less(tuning.error)
 }

@@ -12,8 +12,15 @@ fn direct_port(rate: Int, percent: Int) -> SerialPort {
   }
 }
 
-fn winner_among(ports: [SerialPort], rates: [Int], record: Score? = none) -> Size? {
-  best_clock(ports, rates.map(rate => Frequency { numerator: rate, divisor: 1 }), record)?.at
+fn winner_among(
+  ports: [SerialPort],
+  rates: [Int],
+  record: Score? = none,
+  tunings: Size = 99,
+) -> Size? {
+  var work = Budget { tunings }
+  clocks = rates.map(rate => Frequency { numerator: rate, divisor: 1 })
+  best_clock(ports, clocks, record, edit work)?.at
 }
 
 test "the worst port decides, and not the total" {
@@ -34,4 +41,11 @@ test "a clock that only equals the record doesn't win" {
   record = Score { worst_error: Fraction { numerator: 1, denominator: 5 }, flagged: 0 }
   expect winner_among([direct_port(100, 50)], [80, 120], record) is none
   expect winner_among([direct_port(100, 50)], [80, 119], record) == 1
+}
+
+test "ties use up the budget, but clocks that lose at once don't" {
+  ports = [direct_port(100, 50), direct_port(100, 50)]
+  expect winner_among(ports, [100, 100, 100], tunings: 3) fails budget.Overspent {}
+  expect winner_among(ports, [100, 101, 102, 103, 104], tunings: 3) == 0
+  expect winner_among(ports, [100], tunings: 0) == 0
 }

@@ -2,6 +2,7 @@
 part proofs/search
 
 import parallel
+import ./budget { Budget }
 import ./fit
 import ./frequency { Frequency }
 import ./score { Goal, Score, outranks }
@@ -71,6 +72,11 @@ pub fn choose(tree: Tree, goal: Goal, batch_size: BatchSize = 4096) -> Choice {
 
   var walk = Walk.start(tree), examined: Size = 0
   var record: Score? = none, factors = List<Factor>(), position: Size = 0, total: Tally? = none
+
+  // Batches begin small enough to tune every port at every setting, and grow while they need to
+  // tune far fewer. If one then overspends, its round is begun again with small ones.
+  small = min(batch_size, max(tunings_per_batch / tree.ports.size, 1))
+  var size: BatchSize = small
   while walk.seek(tree) {
     invariant walk.position(tree) == examined
 
@@ -82,12 +88,18 @@ pub fn choose(tree: Tree, goal: Goal, batch_size: BatchSize = 4096) -> Choice {
 
     // The tally is that of the settings so far.
     invariant is_tallied(tree, goal, 0, examined, total)
-    decreases settings.size - examined
+    decreases (settings.size - examined, size)
 
     spec first = examined
     spec earlier = record
-    legs = next_round(tree, edit walk, min(batch_size, prudent_size(tree, goal, examined)))
-    batches = examine_all(tree, goal, legs, record)
+    start = copy walk
+    legs = next_round(tree, edit walk, size)
+    batches = examine_all(tree, goal, legs, record) catch budget.Overspent(_) {
+      (walk, size) = (start, min(small, size / 2))
+      continue
+    }
+
+    if batches.all(batch => batch.is_cheap) { size = min(2 * size, batch_size) }
     for at, batch in batches {
       invariant examined == end_of(tree, first, legs[..at])
 
@@ -165,17 +177,6 @@ pub fn too_many_settings(tree: Tree) -> never {
   panic("more than 2^56 shared settings were examined")
 }
 
-// How many settings a batch can have without keeping an exact plan waiting on a great many ports.
-fn prudent_size(tree: Tree, goal: Goal, examined: Size) -> Size {
-  claim result > 0
-
-  size = max(tunings_per_batch / tree.ports.size, 1)
-
-  // Without a tally, a setting may cost just one tuning, and small batches would then waste time.
-  // So they grow, but a round adds at most a quarter to the settings so far.
-  if goal is :smallest_error { max(size, examined / (4 * batches_per_round)) } else { size }
-}
-
 // The settings for one batch: the next `size` from where `start` is.
 data Leg { start: Walk, size: BatchSize }
 
@@ -185,7 +186,7 @@ fn next_round(tree: Tree, edit walk: Walk, batch_size: BatchSize) -> List<Leg> {
   spec first = (old walk).position(tree) else 0
   claim never panics
   claim terminates
-  claim are_in_line(tree, first, result)
+  claim are_in_line(tree, first, result) and every leg in result { leg.size <= batch_size }
   claim walk.position(tree) == end_of(tree, first, result) and end_of(tree, first, result) > first
 
   // A leg begins with a copy of the walk, so in a very long chain it needs more moves to pay off.
@@ -207,15 +208,21 @@ fn next_round(tree: Tree, edit walk: Walk, batch_size: BatchSize) -> List<Leg> {
   legs
 }
 
-data Batch { winner: score.Winner?, tally: Tally? }
+// A cheap batch spent at most a quarter of its budget.
+data Batch { winner: score.Winner?, tally: Tally?, is_cheap: Bool }
 
 fn examine_all(tree: Tree, goal: Goal, legs: [Leg], record: Score?) -> List<Batch> {
   proved require every leg in legs { is_leg(tree, leg) }
   claim never panics
-  claim result.size == legs.size
-  claim every at, batch in result {
-    legs[at].start.position(tree) is some(first)
-      and is_batch(tree, goal, first, legs[at].size, record, batch)
+  claim if fails {
+    any leg in legs { leg.size > 1 }
+  }
+
+  claim if succeeds {
+    result.size == legs.size and every at, batch in result {
+      legs[at].start.position(tree) is some(first)
+        and is_batch(tree, goal, first, legs[at].size, record, batch)
+    }
   }
 
   parallel.map(legs, leg => examine(tree, goal, leg, record))
@@ -225,7 +232,7 @@ fn examine(tree: Tree, goal: Goal, leg: Leg, record: Score?) -> Batch {
   proved require is_leg(tree, leg)
   spec first = leg.start.position(tree) else 0
   claim never panics
-  claim is_batch(tree, goal, first, leg.size, record, result)
+  claim if succeeds { is_batch(tree, goal, first, leg.size, record, result) } else { leg.size > 1 }
 
   clocks = clocks_of(tree, leg)
   prove clocks == setting.clocks(tree)[first..first + clocks.size]
@@ -233,13 +240,19 @@ fn examine(tree: Tree, goal: Goal, leg: Leg, record: Score?) -> Batch {
     score_at(tree, goal, i) == score_for(goal, tree.ports, clocks[i - first])
   }
 
-  match goal {
-    :smallest_error => Batch { winner: score.best_clock(tree.ports, clocks, record), tally: none }
-    :fit(kept) => {
-      found = fit.survey(tree.ports, kept, clocks, record)
-      Batch { winner: found.winner, tally: found.tally }
+  // However many ports there are, a batch can afford to tune them all a few times.
+  tunings = max(tunings_per_batch, 8 * tree.ports.size)
+  var work = Budget { tunings }
+  found = match goal {
+    :smallest_error => fit.Survey {
+      winner: score.best_clock(tree.ports, clocks, record, edit work),
+      tally: none,
     }
+    :fit(kept) => fit.survey(tree.ports, kept, clocks, record, edit work)
   }
+
+  is_cheap = work.tunings >= tunings / 4 * 3
+  Batch { winner: found.winner, tally: found.tally, is_cheap }
 }
 
 // It stops at the leg's last setting, and never looks for the one after it.
