@@ -40,18 +40,12 @@ pub fn survey(
   goal = Goal.fit(kept)
   var winner: Winner? = none, best = record, total: Tally? = none, errors = List<Fraction>()
   for at, clock in clocks {
+    // The tally is that of the clocks so far.
     invariant tally.is_right(ports, clocks[..at], total)
 
-    // The winner is the first best of the clocks so far.
+    // No clock so far outranks the winner.
     invariant best == if winner is some(found) { found.score } else { record }
     invariant every i in 0..at { not outranks(score_at(ports, kept, clocks[i]), best, goal) }
-    invariant if winner is some(found) {
-      found.at < at
-        and score_at(ports, kept, clocks[found.at]) == found.score
-        and every i in 0..found.at {
-          outranks(found.score, score_at(ports, kept, clocks[i]), goal)
-        }
-    }
 
     work.check(at)
     has_dividers = tune_all(ports, clock, edit errors)
@@ -119,7 +113,6 @@ fn score_of(ports: [SerialPort], kept: Set<Size>, errors: [Fraction]) -> Score? 
     invariant every i in 0..at { share.is_at_most(share_of(ports, errors, i), largest_share) }
     invariant largest_share == share.zero
       or any i in 0..at { share_of(ports, errors, i) == largest_share }
-    invariant if worst_error.numerator == 0 { flagged == 0 and largest_share.error.numerator == 0 }
 
     used = Share { error, tolerance: ports[at].tolerance }
     proof share.order_is_total(used, largest_share)

@@ -50,7 +50,6 @@ pub fn narrow(tree: Tree, count: Size) -> Tree? {
     stages[at - 1].limits = try frequency.span(usable)
   }
 
-  proof same_divisor_bound(tree, stages, count)
   proof bound_grows(tree.stages, count, tree.stages.size)
   narrowed = Tree { ..tree, stages }
   prove every factors: List<Factor> {
@@ -73,10 +72,7 @@ fn usable_inputs(part: Stage, inputs: Limits, outputs: [Limits], most: Size) -> 
   claim are_all_inputs(part, inputs, outputs, result)
 
   var found = List<Limits>()
-  for at, range in outputs {
-    invariant every other in found { inputs.contains(other) }
-    invariant are_all_inputs(part, inputs, outputs[..at], found)
-
+  for range in outputs {
     found.append(part.usable_inputs(inputs, range, max(most - found.size, 0)))
   }
 

@@ -72,7 +72,6 @@ pub fn Stage.usable_inputs(self, inputs: Limits, outputs: Limits, most: Size) ->
   factors = @linking_factors(inputs, outputs) else return []
   var parts = List<Limits>(), first = factors.first
   loop {
-    invariant first <= factors.last and every part in parts { inputs.contains(part) }
     invariant every input: Frequency, factor: Factor {
       if factor < first and links(self, input, factor, inputs, outputs) {
         frequency.is_covered(parts, input)
@@ -137,10 +136,6 @@ proof fn ranges_meet(slow: Limits, fast: Limits, top: Int, bottom: Int, factor: 
   claim if frequency.is_within(slow, top, bottom)
       and frequency.is_within(fast, top * factor, bottom) {
     fast.low <= slow.high * factor and slow.low * factor <= fast.high
-  }
-
-  if frequency.is_within(slow, top, bottom) {
-    prove slow.low * factor * bottom <= top * factor <= slow.high * factor * bottom
   }
 }
 

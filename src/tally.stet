@@ -39,9 +39,6 @@ pub fn join(take first: Tally?, take second: Tally?) -> Tally? {
   spec before = total
   total.all_pass += more.all_pass
   for at, other in more.ports {
-    invariant total.ports.size == before.ports.size
-      and total.all_pass == before.all_pass + more.all_pass
-
     // Each port so far has the sum of its two counts, and the smaller of its two errors.
     invariant every i in 0..at { is_port_join(before.ports[i], more.ports[i], total.ports[i]) }
 

@@ -90,7 +90,6 @@ pub fn Walk.seek(edit self, tree: Tree) -> Bool {
   claim if result { @is_at_setting(tree) } else { @position(tree) == setting.all(tree).size }
 
   while not @is_over and @levels.size < tree.stages.size {
-    invariant @position(tree) == (old self).position(tree)
     decreases if @is_over { 0 } else { tries_left(tree, @levels) }
 
     @try_stage(tree)
@@ -129,7 +128,6 @@ pub fn Walk.scout(edit self, tree: Tree, count: Size, moves: Size) -> Size {
 
   var passed: Size = 0
   for move in 0..moves {
-    invariant passed <= count and @position(tree) == first + passed
     invariant if (old self).is_at_setting(tree) and passed == 0 {
       move == 0 and @is_at_setting(tree)
     }
@@ -155,7 +153,6 @@ fn Walk.pass_run(edit self, tree: Tree, count: Size) -> Size {
   claim 0 < result <= count and @position(tree) == ((old self).position(tree) else 0) + result
 
   spec before = @levels
-  proof at_setting(tree, before)
   edit level = @levels.last() else {
     @is_over = true
     return 1

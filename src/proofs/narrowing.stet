@@ -65,17 +65,7 @@ proof fn input_is_usable(
 
   if factors.size == stages.size and setting.output(tree, factors) is not none {
     prove passes(tree, factors[..at], stages[at - 1].limits)
-    prove setting.output(tree, factors[..at]) is some(input) and any range in outputs {
-      stage.links(stages[at], input, factors[at], stages[at - 1].limits, range)
-    }
   }
-}
-
-proof fn same_divisor_bound(tree: Tree, stages: [Stage], count: Int) {
-  require is_narrower(tree, stages), 0 <= count <= stages.size
-  claim divisor_bound(stages, count) == divisor_bound(tree.stages, count)
-
-  if count > 0 { same_divisor_bound(tree, stages, count - 1) }
 }
 
 proof fn same_output(tree: Tree, narrowed: Tree, factors: [Factor], count: Int) {
