@@ -99,6 +99,7 @@ test "factors that a later stage's limits rule out cost no time" (seed: u64) wit
 }
 
 test "factors that come after an exact plan cost no time" (seed: u64) with scenarios {
+  set_time_limit(120s)
   twins = samples.exact_twins(seed)
   (arguments, goal) = [
     ("", Goal.smallest_error),
