@@ -5,32 +5,24 @@
 2. No frequency along the chain, or out of a port's divider, leaves the limits that I gave.
 3. No other divider would bring a port closer to its wanted rate from the same clock.
 4. Without `--fit` or `--keep`, no shared setting that was examined has a smaller worst error than the plan that I'm given.
-5. A port outside its tolerance is always flagged, by however little it misses, and one inside it never is.
-6. The rates and errors that I read are the ones that the printed register values give, once their offsets are added.
-7. Any description within README.md's bounds gets a plan if it has one, and never overflows. With `--keep`, only one that passes the kept ports is a plan.
+5. A port outside its tolerance is always flagged, by however little it misses, and one inside it never is. Its `used` reads above 100.00%, or `inf`, exactly when it's flagged.
+6. The effects, rates and errors that I read are the ones that the printed register values give, once their offsets are added.
+7. Any description within README.md's bounds gets a plan if it has one, and never overflows.
 8. A limit is never taken as looser than I meant because I wrote its unit only once.
 9. A description gets the same answer, with the same line numbers, whether its lines end in LF, CR LF or CR.
 10. With `--fit` or `--keep`, no setting that I could have used beats my plan: by fewer flagged ports, then a smaller largest share of a tolerance, then a smaller worst error, then lower register values. So exit code 1 means that no setting passes every port.
-11. A port that I named with `--keep` is never flagged in a plan.
-12. `used` reads above 100.00%, or `inf`, exactly when the port is flagged.
-13. Adding a port's offsets to its printed register values gives the ratio in its `effect` column.
-14. A port with `offset=0/0` is planned and reported just as one with no `offset=`, and as quickly.
-15. No port or stage is left out of a plan because a character in a comment looked like a line ending.
-16. An exact plan never waits long on the factors that come after it.
+11. A setting that flags a port that I named with `--keep` is never a plan.
+12. No port or stage is left out of a plan because a character in a comment looked like a line ending.
+13. An exact plan never waits long on the factors that come after it.
 
 ## Other rules
-- The worst error is in parts per million, whatever the ports' tolerances are.
-- A port's divider has a numerator register and a denominator register. One with a whole part and a fixed number of fraction bits can't be described.
-- Without `--fit` or `--keep`, of shared settings with the same worst error, the one with the fewest flagged ports wins, and then the one with the lowest register values, first stage first.
-- Of two dividers with the same error, a port gets the slower. M and N are in lowest terms, before any offset is subtracted.
 - A port's offsets may have leading zeros, as its widths may, so `offset=00/01` is `0/1`.
+- Only a description's first mistake is reported, so one earlier on a line comes before one in its comment.
 - If a word with no `=` comes straight after a port's `offset=` that isn't valid by itself, as in `offset=0 /1`, the offset is the mistake, and the message quotes it up to the space. Any other such word is the mistake itself.
-- A port's limits come before its rate. If the wanted rate is out of reach, the port gets the nearest allowed divider, and is flagged if that misses its tolerance.
-- A shared setting that leaves some port with no allowed divider counts as examined, and is never chosen. It adds to no other count, and to no port's smallest error.
-- A frequency or a rate that's exactly halfway between two printed decimals is rounded to the even one.
-- Only a description's first mistake is reported, so one earlier on a line comes before one in its comment. A number with too many decimal places is refused, and never rounded.
-- A range's unit covers only its own end, and README.md says which ranges are therefore refused. The message asks for the low end's unit even if the range is also backward, too fine or past a bound, but not if an end isn't a number with a known unit.
+- When a range's low end needs a unit, the message asks for it even if the range is also backward, too fine or past a bound, but not if an end isn't a number with a known unit.
 - The argument after `--keep` is always a name, even if it begins with a dash. Only the first name that isn't a port's is reported.
+- A port's limits come before its rate. If the wanted rate is out of reach, the port gets the nearest allowed divider, and is flagged if that misses its tolerance.
 - If the kept ports can't pass together, the message names each once, as the description spells and orders them. If no setting is usable at all, the message is the one without `--keep`.
+- A frequency or a rate that's exactly halfway between two printed decimals is rounded to the even one.
 - A closing line prints a port's name as the tables do, with U+FFFD for a control character.
 - The number of flagged ports has no commas, even with `--fit`, where the counts of settings have them.

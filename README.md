@@ -40,7 +40,7 @@ and prints:
     The worst error is 1.536987 ppm, the smallest from 48,127 shared settings.
     Every port is within its tolerance.
 
-The `exactly` columns are in lowest terms. The decimals beside them are rounded to the nearest, and errors are rounded away from zero, so a flagged port never looks as if it's within its tolerance.
+The `exactly` columns are in lowest terms. The decimals beside them are rounded to the nearest, and errors are rounded away from zero, so a flagged port never looks as if it's within its tolerance. A shared setting that leaves some port with no allowed divider is counted, but never chosen.
 
 The worst error is measured in parts per million, whatever the tolerances are. So **the plan may flag a port that another setting would have passed.** Where tolerances differ, that can be a strict port, and exit code 1 then doesn't mean that no setting satisfies every port. Even where they're equal, a hopeless port can get another flagged, since the plan is the one that brings the hopeless port closest. To flag as few as possible, use [`--fit`](#planning-for-tolerances).
 
@@ -128,7 +128,7 @@ A `multiply` or `divide` stage has one register:
 | `offset` | The stage's factor is the register's value plus this | 0 |
 | `factors` | The range of factors that it may use | All that the register can give, except 0 |
 
-A `port` multiplies the shared clock by M/N, where 1 ≤ M ≤ N, and its rate is that output divided by `oversample`. With `bits=1/16` and no offset for M, it's a plain 16-bit divider.
+A `port` multiplies the shared clock by M/N, where 1 ≤ M ≤ N, and its rate is that output divided by `oversample`. With `bits=1/16` and no offset for M, it's a plain 16-bit divider. M and N each have a register, so **a divider with a whole part and a fixed number of fraction bits can't be described.**
 
 | Key | Meaning | If left out |
 |-|-|-|
@@ -141,7 +141,7 @@ A `port` multiplies the shared clock by M/N, where 1 ≤ M ≤ N, and its rate i
 
 The `register` column shows the values to write, with the offsets already subtracted, and `effect` shows the true ratio in lowest terms. On a 16 MHz clock, `rate=9600 oversample=16 bits=1/12 offset=0/1` reads `M=1 N=103` and `x 1/104`. An offset of 1 also lets a register reach one further: those 12 bits give an N from 1 to 4096, and one bit gives an M of 1 or 2. The plan uses that when it comes closer.
 
-The arithmetic has a fixed width, so a description is refused if it goes past these bounds:
+The arithmetic has a fixed width, so a description is refused, and never rounded, if it goes past these bounds:
 - Registers have 1 to 32 bits, and a stage's offset is below 2^32.
 - Frequencies, and a rate times its oversampling, go up to 50 GHz in steps of 0.001 Hz.
 - The largest factors of the shared dividers multiply to at most 2^48.
