@@ -103,7 +103,7 @@ fn score_of(ports: [SerialPort], kept: Set<Size>, errors: [Fraction]) -> Score? 
     found.flagged == 0 and found.largest_share.error.numerator == 0
   }
 
-  var worst_error = Fraction { numerator: 0, denominator: 1 }, flagged = 0
+  var worst_error = fraction.zero, flagged = 0
   var largest_share = share.zero
   for at, error in errors {
     // The three variables are the score of the ports so far.

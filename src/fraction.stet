@@ -10,6 +10,8 @@ pub type Magnitude = i128 where 0 <= it < limb_base * limb_base
 // It needn't be in lowest terms, so compare two by `is_less`, and not by `==`.
 pub data Fraction { numerator: Magnitude, denominator: Magnitude } where denominator > 0
 
+pub const zero = Fraction { numerator: 0, denominator: 1 }
+
 pub fn Fraction.is_less(self, other: Fraction) -> Bool {
   claim never panics
   claim result == (@numerator * other.denominator < other.numerator * @denominator)

@@ -70,7 +70,7 @@ pub fn Plan.worst_error(self) -> Fraction {
   claim every part in @ports { fraction.is_at_most(part.error, result) }
   claim result.numerator == 0 or any part in @ports { part.error == result }
 
-  var worst = Fraction { numerator: 0, denominator: 1 }
+  var worst = fraction.zero
   for part in @ports {
     if worst.is_less(part.error) { worst = part.error }
   }

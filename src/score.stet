@@ -52,7 +52,7 @@ pub fn Score.of(ports: [SerialPort], clock: Frequency) -> Score? {
 
   claim if result is some(score) and score.worst_error.numerator == 0 { score.flagged == 0 }
 
-  var worst_error = Fraction { numerator: 0, denominator: 1 }, worst_port: Size = 0, flagged = 0
+  var worst_error = fraction.zero, worst_port: Size = 0, flagged = 0
   for at, serial in ports {
     invariant every i in 0..at { not misses(ports[i], clock, worst_error) }
     invariant flagged == ports[..at].count(serial => is_flagged_at(serial, clock))
@@ -95,12 +95,6 @@ pub proof fn ranks_are_ordered(a: Score?, b: Score?, c: Score?, goal: Goal) {
     (x, y, z) = (first.largest_share, second.largest_share, third.largest_share)
     share.order_is_transitive(x, y, z)
   }
-}
-
-// Whether the first has a worst error at most the second's. Having no score is worst of all.
-pub spec fn is_no_worse(first: Score?, second: Score?) -> Bool {
-  other = second else return true
-  first is some(score) and fraction.is_at_most(score.worst_error, other.worst_error)
 }
 
 // A clock's position in a list, and its score.

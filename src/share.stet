@@ -5,7 +5,7 @@ import ./serial { Tolerance }
 // It's `error / tolerance`, which may be infinite, and whose terms are too wide for a Fraction.
 pub data Share { error: Fraction, tolerance: Tolerance }
 
-pub const zero = Share { error: Fraction { numerator: 0, denominator: 1 }, tolerance: 0 }
+pub const zero = Share { error: fraction.zero, tolerance: 0 }
 
 pub fn Share.is_less(self, other: Share) -> Bool {
   claim never panics

@@ -98,7 +98,7 @@ pub spec fn errors_at(ports: [SerialPort], clock: Frequency) -> [Fraction] {
 }
 
 pub spec fn error_at(serial: SerialPort, clock: Frequency) -> Fraction {
-  serial.tune(clock)?.error else Fraction { numerator: 0, denominator: 1 }
+  serial.tune(clock)?.error else fraction.zero
 }
 
 // Joining the tallies of two runs of settings can't overflow, and gives the tally of them all.
