@@ -1,4 +1,4 @@
-// Ranks shared clocks by how well the ports fit their tolerances.
+// Finds the best of some shared clocks for the goal `fit`, and tallies them.
 part proofs/fit
 
 import ./budget { Budget }
@@ -12,8 +12,8 @@ import ./tally { Tally, errors_at, is_usable }
 // The winner is the first clock with the best score, or none if no clock beats the record.
 pub data Survey { winner: Winner?, tally: Tally? }
 
-// The tally needs every port's error at every clock, so unlike `score.best_clock`, this can't give
-// up on a clock that has lost.
+// The tally needs every port's error at every clock, so unlike `smallest_error.best_clock`, this
+// can't give up on a clock that has lost.
 pub fn survey(
   ports: [SerialPort],
   kept: Set<Size>,

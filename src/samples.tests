@@ -1,10 +1,26 @@
-// Trees for generated tests.
+// Ports, clocks and drawn trees for tests.
 import random
 import ./frequency { Frequency, Limits, max_divisor, max_millihertz }
 import ./model
 import ./serial { Offsets, Registers, SerialPort }
 import ./stage { Factors, Operation, Stage }
 import ./tree { Tree }
+
+// Its divider is 1/1 to 1/`slowest`, so by default its rate is the clock's.
+pub fn plain_port(rate: Int, percent: Int, slowest: u32 = 1) -> SerialPort {
+  SerialPort {
+    name: "a",
+    rate,
+    oversample: 1,
+    tolerance: percent * (serial.parts_per_whole / 100),
+    largest: Registers { numerator: 1, denominator: slowest },
+    limits: frequency.no_limits,
+  }
+}
+
+pub fn clocks(rates: [Int]) -> List<Frequency> {
+  rates.map(rate => Frequency { numerator: rate, divisor: 1 })
+}
 
 pub fn small_and_wide(seed: u64) -> List<Tree> { [small_tree(seed), wide_tree(seed)] }
 

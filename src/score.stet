@@ -1,5 +1,4 @@
-// Ranks shared clocks by how well the ports can be tuned from them.
-import ./budget { Budget }
+// Scores a shared clock by how well the ports can be tuned from it, and ranks scores for each goal.
 import ./fraction { Fraction }
 import ./frequency { Frequency }
 import ./serial { SerialPort }
@@ -100,89 +99,7 @@ pub proof fn ranks_are_ordered(a: Score?, b: Score?, c: Score?, goal: Goal) {
 // A clock's position in a list, and its score.
 pub data Winner { at: Size, score: Score }
 
-// Returns the first clock that's best for `smallest_error`, or none if no clock beats `record`.
-pub fn best_clock(
-  ports: [SerialPort],
-  clocks: [Frequency],
-  record: Score?,
-  edit work: Budget,
-) -> Winner? {
-  require ports.size > 0
-  claim never panics
-  claim terminates
-  claim if fails { clocks.size > 1 }
-  claim if succeeds and result is some(found) {
-    found.at < clocks.size and Score.of(ports, clocks[found.at]) == found.score
-  }
-
-  // Skipping clocks never loses a better one.
-  claim if succeeds {
-    best = if result is some(found) { found.score } else { record }
-    every clock in clocks { not outranks(Score.of(ports, clock), best, :smallest_error) }
-  }
-
-  claim if succeeds and result is some(found) {
-    outranks(found.score, record, :smallest_error) and every i in 0..found.at {
-      outranks(found.score, Score.of(ports, clocks[i]), :smallest_error)
-    }
-  }
-
-  var winner: Winner? = none, best = record
-
-  // Nearly every clock loses, and usually by the same port as the one before it. So that port is
-  // tried first, and most clocks cost one continued fraction however many ports there are.
-  var hardest = if record is some(known) and known.worst_port < ports.size {
-    known.worst_port
-  } else {
-    0
-  }
-
-  for at, clock in clocks {
-    invariant best == if winner is some(found) { found.score } else { record }
-
-    invariant every i in 0..at {
-      not outranks(Score.of(ports, clocks[i]), best, :smallest_error)
-    }
-
-    // Of clocks that tie, the winner is the first.
-    invariant if winner is some(found) {
-      outranks(found.score, record, :smallest_error) and every i in 0..found.at {
-        outranks(found.score, Score.of(ports, clocks[i]), :smallest_error)
-      }
-    }
-
-    work.check(at)
-    if rules_out(ports[hardest], clock, best) { continue }
-    if ports.find_where(serial => rules_out(serial, clock, best)) is some(found) {
-      work.spend(found)
-      hardest = found
-      continue
-    }
-
-    work.spend(ports.size)
-    score = Score.of(ports, clock) else continue
-    if not score.beats(best, :smallest_error) { continue }
-    prove every i in 0..at {
-      outranks(score, Score.of(ports, clocks[i]), :smallest_error)
-        and not outranks(Score.of(ports, clocks[i]), score, :smallest_error)
-    } by {
-      ranks_are_ordered(score, best, Score.of(ports, clocks[i]), :smallest_error)
-    }
-
-    best = score
-    winner = Winner { at, score }
-  }
-
-  winner
-}
-
 // Whether no divider brings the port within this error.
 spec fn misses(serial: SerialPort, clock: Frequency, error: Fraction) -> Bool {
   not (serial.tune(clock) is some(best) and fraction.is_at_most(best.error, error))
-}
-
-// Whether this port alone shows that the clock can't beat the record.
-fn rules_out(serial: SerialPort, clock: Frequency, record: Score?) -> Bool {
-  tuning = serial.tune(clock) else return true
-  record is some(known) and known.worst_error.is_less(tuning.error)
 }

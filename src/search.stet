@@ -8,6 +8,7 @@ import ./frequency { Frequency }
 import ./score { Goal, Score, outranks }
 import ./serial { SerialPort }
 import ./setting
+import ./smallest_error
 import ./stage { Factor }
 import ./tally { Tally }
 import ./tree { Tree }
@@ -245,7 +246,7 @@ fn examine(tree: Tree, goal: Goal, leg: Leg, record: Score?) -> Batch {
   var work = Budget { tunings }
   found = match goal {
     :smallest_error => fit.Survey {
-      winner: score.best_clock(tree.ports, clocks, record, edit work),
+      winner: smallest_error.best_clock(tree.ports, clocks, record, edit work),
       tally: none,
     }
     :fit(kept) => fit.survey(tree.ports, kept, clocks, record, edit work)
