@@ -33,6 +33,12 @@ pub fn Fraction.is_less_weighted(self, weight: Size, other: Fraction, other_weig
   claim result
     == (@numerator * other.denominator * weight < other.numerator * @denominator * other_weight)
 
+  // A numerator of one limb has room for its weight, which saves most of the multiplying.
+  if @numerator < limb_base and other.numerator < limb_base {
+    weighted = Fraction { ..self, numerator: @numerator * weight }
+    return weighted.is_less(Fraction { ..other, numerator: other.numerator * other_weight })
+  }
+
   left = multiply(@numerator, other.denominator).times(weight)
   right = multiply(other.numerator, @denominator).times(other_weight)
   (left.top, left.high, left.low) < (right.top, right.high, right.low)

@@ -42,6 +42,15 @@ test "the order is the same on either side of the one-limb shortcut" {
   }) == (plain_product(a, d).compare(plain_product(c, b)) < 0)
 }
 
+test "the weighted order is the same on either side of its shortcut" {
+  sizes: List<Magnitude> = [limb_base - 2, limb_base - 1, limb_base]
+  weights: List<Size> = [0, (1 << 56) - 1, 1 << 56]
+  (a, b, weight, other_weight) = (each(sizes), each(sizes), each(weights), each(weights))
+  first = Fraction { numerator: a, denominator: largest }
+  expect first.is_less_weighted(weight, Fraction { ..first, numerator: b }, other_weight)
+    == (a * weight < b * other_weight)
+}
+
 fn expect_the_plain_long_product(a: Magnitude, b: Magnitude, weight: Size) {
   long = multiply(a, b).times(weight)
   rest = Product { high: long.high, low: long.low }

@@ -8,7 +8,7 @@ import ./fraction { Fraction }
 import ./frequency { Frequency }
 import ./narrowing { is_blocked }
 import ./plan { Plan }
-import ./score { Goal, Score }
+import ./score { Goal, Score, score_of_clock, score_of_position }
 import ./search
 import ./serial { SerialPort }
 import ./setting
@@ -66,14 +66,14 @@ pub fn solve(tree: Tree, goal: Goal) -> Solution {
   proof if goal is :fit(kept) { no_fit_means_not_kept(tree, kept) }
   choice = choose(tree, goal)
   proof setting.all_are_listed(tree, choice.factors)
-  proof if goal is :fit(kept) and setting.output(tree, choice.factors) is some(clock) {
-    fit.score_is_right(tree.ports, kept, clock)
+  proof if setting.output(tree, choice.factors) is some(clock) {
+    score.score_is_right(tree.ports, goal, clock)
   }
 
   found = Plan.of(tree, choice.factors) else panic("the search only chooses an allowed setting")
   proof if goal is :smallest_error
       and setting.output(tree, choice.factors) is some(clock)
-      and Score.of(tree.ports, clock) is some(best) {
+      and score_of_clock(tree.ports, :smallest_error, clock) is some(best) {
     score_bounds_plan(tree, found, clock, best)
     best_is_unbeaten(tree, found, best)
   }
@@ -136,7 +136,7 @@ spec fn fits_no_better(tree: Tree, kept: Set<Size>, factors: [Factor], found: Pl
   if factors.size == tree.stages.size
       and setting.output(tree, factors) is some(clock)
       and is_usable(tree.ports, clock)
-      and fit.keeps(tree.ports, kept, errors_at(tree.ports, clock)) {
+      and score.keeps(tree.ports, kept, errors_at(tree.ports, clock)) {
     (ours, theirs) = (found.ports.map(part => part.error), errors_at(tree.ports, clock))
     chosen = found.stages.map(part => part.factor)
     not fit.is_better(tree.ports, theirs, ours)

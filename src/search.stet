@@ -5,7 +5,7 @@ import parallel
 import ./budget { Budget }
 import ./fit
 import ./frequency { Frequency }
-import ./score { Goal, Score, outranks }
+import ./score { Goal, Score, outranks, score_of_clock, score_of_factors, score_of_position }
 import ./serial { SerialPort }
 import ./setting
 import ./smallest_error
@@ -44,13 +44,13 @@ pub fn choose(tree: Tree, goal: Goal, batch_size: BatchSize = 4096) -> Choice {
   }
 
   // It only stops early for a setting with no error.
-  claim if succeeds and score_of(tree, goal, result.factors) is some(best) {
+  claim if succeeds and score_of_factors(tree, goal, result.factors) is some(best) {
     result.examined
       == if best.worst_error.numerator == 0 { result.position + 1 } else { settings.size }
   }
 
   // The tally is that of every setting.
-  claim if succeeds and score_of(tree, goal, result.factors) is some(best) {
+  claim if succeeds and score_of_factors(tree, goal, result.factors) is some(best) {
     if best.worst_error.numerator == 0 {
       result.tally is none
     } else {
@@ -58,7 +58,9 @@ pub fn choose(tree: Tree, goal: Goal, batch_size: BatchSize = 4096) -> Choice {
     }
   }
 
-  claim if succeeds and goal is :fit(_) and score_of(tree, goal, result.factors) is some(best) {
+  claim if succeeds
+      and goal is :fit(_)
+      and score_of_factors(tree, goal, result.factors) is some(best) {
     best.worst_error.numerator == 0 or result.tally is not none
   }
 
@@ -68,10 +70,11 @@ pub fn choose(tree: Tree, goal: Goal, batch_size: BatchSize = 4096) -> Choice {
         and any clock in setting.clocks(tree) { tally.is_usable(tree.ports, clock) })
   }
 
-  claim fails == every i in 0..settings.size { score_at(tree, goal, i) is none }
+  claim fails == every i in 0..settings.size { score_of_position(tree, goal, i) is none }
   claim (fails walk.NoSetting(_)) == (settings.size == 0)
 
   var walk = Walk.start(tree), examined: Size = 0
+  var worst_port: Size? = none
   var record: Score? = none, factors = List<Factor>(), position: Size = 0, total: Tally? = none
 
   // Batches begin small enough to tune every port at every setting, and grow while they need to
@@ -95,7 +98,7 @@ pub fn choose(tree: Tree, goal: Goal, batch_size: BatchSize = 4096) -> Choice {
     spec earlier = record
     start = copy walk
     legs = next_round(tree, edit walk, size)
-    batches = examine_all(tree, goal, legs, record) catch budget.Overspent(_) {
+    batches = examine_all(tree, goal, legs, record, worst_port) catch budget.Overspent(_) {
       (walk, size) = (start, min(small, size / 2))
       continue
     }
@@ -111,7 +114,7 @@ pub fn choose(tree: Tree, goal: Goal, batch_size: BatchSize = 4096) -> Choice {
       proof merge(tree, goal, examined, earlier, record, position, legs[at].size, batch)
       end = Size.of(examined + legs[at].size) else too_many_settings(tree)
       if batch.winner is some(winner) and winner.score.beats(record, goal) {
-        record = winner.score
+        (record, worst_port) = (winner.score, winner.worst_port)
         position = examined + winner.at
         factors = factors_after(tree, legs[at].start, winner.at)
         if winner.score.worst_error.numerator == 0 {
@@ -134,31 +137,14 @@ pub fn choose(tree: Tree, goal: Goal, batch_size: BatchSize = 4096) -> Choice {
   Choice { factors, examined, position, tally: total }
 }
 
-// It's none if the setting isn't allowed, leaves some port with no allowed divider, or flags a kept
-// one.
-pub spec fn score_of(tree: Tree, goal: Goal, factors: [Factor]) -> Score? {
-  score_for(goal, tree.ports, try setting.output(tree, factors))
-}
-
-pub spec fn score_for(goal: Goal, ports: [SerialPort], clock: Frequency) -> Score? {
-  match goal {
-    :smallest_error => Score.of(ports, clock)
-    :fit(kept) => fit.score_at(ports, kept, clock)
-  }
-}
-
-pub spec fn score_at(tree: Tree, goal: Goal, position: Int) -> Score? {
-  score_of(tree, goal, try setting.all(tree).get(position))
-}
-
 // No setting outranks the one at this position, and it outranks all with lower register values.
 pub spec fn is_first_best(tree: Tree, goal: Goal, at: Int) -> Bool {
-  score_at(tree, goal, at) is not none
+  score_of_position(tree, goal, at) is not none
     and every i in 0..setting.all(tree).size {
-      not outranks(score_at(tree, goal, i), score_at(tree, goal, at), goal)
+      not outranks(score_of_position(tree, goal, i), score_of_position(tree, goal, at), goal)
     }
     and every i in 0..at {
-      outranks(score_at(tree, goal, at), score_at(tree, goal, i), goal)
+      outranks(score_of_position(tree, goal, at), score_of_position(tree, goal, i), goal)
     }
 }
 
@@ -212,7 +198,13 @@ fn next_round(tree: Tree, edit walk: Walk, batch_size: BatchSize) -> List<Leg> {
 // A cheap batch spent at most a quarter of its budget.
 data Batch { winner: score.Winner?, tally: Tally?, is_cheap: Bool }
 
-fn examine_all(tree: Tree, goal: Goal, legs: [Leg], record: Score?) -> List<Batch> {
+fn examine_all(
+  tree: Tree,
+  goal: Goal,
+  legs: [Leg],
+  record: Score?,
+  worst_port: Size?,
+) -> List<Batch> {
   proved require every leg in legs { is_leg(tree, leg) }
   claim never panics
   claim if fails {
@@ -226,10 +218,10 @@ fn examine_all(tree: Tree, goal: Goal, legs: [Leg], record: Score?) -> List<Batc
     }
   }
 
-  parallel.map(legs, leg => examine(tree, goal, leg, record))
+  parallel.map(legs, leg => examine(tree, goal, leg, record, worst_port))
 }
 
-fn examine(tree: Tree, goal: Goal, leg: Leg, record: Score?) -> Batch {
+fn examine(tree: Tree, goal: Goal, leg: Leg, record: Score?, worst_port: Size?) -> Batch {
   proved require is_leg(tree, leg)
   spec first = leg.start.position(tree) else 0
   claim never panics
@@ -238,7 +230,7 @@ fn examine(tree: Tree, goal: Goal, leg: Leg, record: Score?) -> Batch {
   clocks = clocks_of(tree, leg)
   prove clocks == setting.clocks(tree)[first..first + clocks.size]
   prove every i in first..first + clocks.size {
-    score_at(tree, goal, i) == score_for(goal, tree.ports, clocks[i - first])
+    score_of_position(tree, goal, i) == score_of_clock(tree.ports, goal, clocks[i - first])
   }
 
   // However many ports there are, a batch can afford to tune them all a few times.
@@ -246,7 +238,7 @@ fn examine(tree: Tree, goal: Goal, leg: Leg, record: Score?) -> Batch {
   var work = Budget { tunings }
   found = match goal {
     :smallest_error => fit.Survey {
-      winner: smallest_error.best_clock(tree.ports, clocks, record, edit work),
+      winner: smallest_error.best_clock(tree.ports, clocks, record, worst_port, edit work),
       tally: none,
     }
     :fit(kept) => fit.survey(tree.ports, kept, clocks, record, edit work)

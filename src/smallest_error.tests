@@ -8,7 +8,7 @@ fn winner_among(
   tunings: Size = 99,
 ) -> Size? {
   var work = Budget { tunings }
-  best_clock(ports, samples.clocks(rates), record, edit work)?.at
+  best_clock(ports, samples.clocks(rates), record, none, edit work)?.at
 }
 
 test "the worst port decides, and not the total" {
@@ -24,7 +24,7 @@ test "a tie goes to fewer flags, and then to the earlier clock" {
 }
 
 test "a clock that only equals the record doesn't win" {
-  record = Score { worst_error: Fraction { numerator: 1, denominator: 5 }, flagged: 0 }
+  record = Score.of([plain_port(100, 50)], [Fraction { numerator: 1, denominator: 5 }])
   expect winner_among([plain_port(100, 50)], [80, 120], record) is none
   expect winner_among([plain_port(100, 50)], [80, 119], record) == 1
 }

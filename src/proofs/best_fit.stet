@@ -18,7 +18,9 @@ proof fn best_divider_decides(part: SerialPort, clock: Frequency) {
 }
 
 proof fn no_fit_means_not_kept(tree: Tree, kept: Set<Size>) {
-  claim if every at in 0..setting.all(tree).size { search.score_at(tree, :fit(kept), at) is none } {
+  claim if every at in 0..setting.all(tree).size {
+    score_of_position(tree, :fit(kept), at) is none
+  } {
     every factors: List<Factor> {
       has_no_plan(tree, factors) or flags_kept_port(tree, kept, factors)
     }
@@ -28,13 +30,13 @@ proof fn no_fit_means_not_kept(tree: Tree, kept: Set<Size>) {
     every factors: List<Factor> { has_no_plan(tree, factors) }
   }
 
-  if every at in 0..setting.all(tree).size { search.score_at(tree, :fit(kept), at) is none } {
+  if every at in 0..setting.all(tree).size { score_of_position(tree, :fit(kept), at) is none } {
     prove every factors: List<Factor> {
       has_no_plan(tree, factors) or flags_kept_port(tree, kept, factors)
     } by {
       if factors.size == tree.stages.size and setting.output(tree, factors) is some(clock) {
         has_position(tree, :fit(kept), factors, clock)
-        fit.score_is_right(tree.ports, kept, clock)
+        score.score_is_right(tree.ports, :fit(kept), clock)
         flagged_cannot_pass(tree.ports, clock)
       }
     }
@@ -49,13 +51,13 @@ proof fn no_fit_means_not_kept(tree: Tree, kept: Set<Size>) {
 
 proof fn flagged_cannot_pass(ports: [SerialPort], clock: Frequency) {
   claim every at, part in ports {
-    if part.tune(clock) is none or fit.is_flagged(ports, errors_at(ports, clock), at) {
+    if part.tune(clock) is none or score.is_flagged(ports, errors_at(ports, clock), at) {
       cannot_pass(part, clock)
     }
   }
 
   prove every at, part in ports {
-    if part.tune(clock) is none or fit.is_flagged(ports, errors_at(ports, clock), at) {
+    if part.tune(clock) is none or score.is_flagged(ports, errors_at(ports, clock), at) {
       cannot_pass(part, clock)
     }
   } by {
@@ -69,7 +71,7 @@ proof fn first_best_is_best_fit(tree: Tree, kept: Set<Size>, position: Int, foun
   require plan.is_right(tree, found),
     plan.is_tuned(tree, setting.clocks(tree)[position], found.ports)
   claim is_best_fit(tree, kept, found)
-  claim search.score_at(tree, :fit(kept), position) is some(best)
+  claim score_of_position(tree, :fit(kept), position) is some(best)
     and (best.worst_error.numerator == 0) == every part in found.ports { part.error.numerator == 0 }
   claim if any part in found.ports { part.is_flagged } {
     every factors: List<Factor> { flags_some_port(tree, factors) }
@@ -77,7 +79,7 @@ proof fn first_best_is_best_fit(tree: Tree, kept: Set<Size>, position: Int, foun
 
   clock = setting.clocks(tree)[position]
   ours = found.ports.map(part => part.error)
-  fit.score_is_right(tree.ports, kept, clock)
+  score.score_is_right(tree.ports, :fit(kept), clock)
   prove ours == errors_at(tree.ports, clock)
   plan.flags_are_right(tree, found)
   prove every factors: List<Factor> { fits_no_better(tree, kept, factors, found) } by {
@@ -104,13 +106,14 @@ proof fn rival_fits_no_better(tree: Tree, kept: Set<Size>, position: Int, at: In
 
   (clock, other) = (setting.clocks(tree)[position], setting.clocks(tree)[at])
   (ours, theirs) = (errors_at(tree.ports, clock), errors_at(tree.ports, other))
-  fit.score_is_right(tree.ports, kept, clock)
-  fit.score_is_right(tree.ports, kept, other)
+  score.score_is_right(tree.ports, :fit(kept), clock)
+  score.score_is_right(tree.ports, :fit(kept), other)
   setting.all_are_in_order(tree)
-  prove search.score_at(tree, :fit(kept), at) == fit.score_at(tree.ports, kept, other)
-  prove search.score_at(tree, :fit(kept), position) == fit.score_at(tree.ports, kept, clock)
-  if fit.score_at(tree.ports, kept, clock) is some(best)
-      and fit.score_at(tree.ports, kept, other) is some(rival) {
+  prove score_of_position(tree, :fit(kept), at) == score_of_clock(tree.ports, :fit(kept), other)
+  prove score_of_position(tree, :fit(kept), position)
+    == score_of_clock(tree.ports, :fit(kept), clock)
+  if score_of_clock(tree.ports, :fit(kept), clock) is some(best)
+      and score_of_clock(tree.ports, :fit(kept), other) is some(rival) {
     fit.scores_are_in_order(tree.ports, kept, ours, theirs, best, rival)
     fit.scores_are_in_order(tree.ports, kept, theirs, ours, rival, best)
   }
@@ -119,15 +122,15 @@ proof fn rival_fits_no_better(tree: Tree, kept: Set<Size>, position: Int, at: In
 // A setting that passed every port would pass the kept ones, and would flag fewer than the plan.
 proof fn rival_flags_too(tree: Tree, kept: Set<Size>, factors: [Factor], found: Plan) {
   require fits_no_better(tree, kept, factors, found)
-  require fit.flagged_count(tree.ports, found.ports.map(part => part.error)) > 0
+  require score.flagged_count(tree.ports, found.ports.map(part => part.error)) > 0
   claim flags_some_port(tree, factors)
 
   if factors.size == tree.stages.size and setting.output(tree, factors) is some(clock) {
     flagged_cannot_pass(tree.ports, clock)
     theirs = errors_at(tree.ports, clock)
     if is_usable(tree.ports, clock)
-        and every at in 0..tree.ports.size { not fit.is_flagged(tree.ports, theirs, at) } {
-      prove fit.flagged_count(tree.ports, theirs) == 0
+        and every at in 0..tree.ports.size { not score.is_flagged(tree.ports, theirs, at) } {
+      prove score.flagged_count(tree.ports, theirs) == 0
     }
   }
 }

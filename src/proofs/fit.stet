@@ -1,32 +1,6 @@
 // Why the order of two scores is the order of the errors that they sum up.
 part of fit
 
-pub spec fn is_score(ports: [SerialPort], errors: [Fraction], found: Score) -> Bool {
-  errors.size == ports.size
-    and found.flagged == flagged_count(ports, errors)
-    and is_worst(errors, found.worst_error)
-    and is_largest(ports, errors, found.largest_share)
-}
-
-pub spec fn is_worst(errors: [Fraction], worst: Fraction) -> Bool {
-  every error in errors { fraction.is_at_most(error, worst) }
-    and (worst.numerator == 0 or any error in errors { error == worst })
-}
-
-spec fn is_largest(ports: [SerialPort], errors: [Fraction], largest: Share) -> Bool {
-  every at in 0..ports.size { share.is_at_most(share_of(ports, errors, at), largest) }
-    and (largest == share.zero
-      or any at in 0..ports.size { share_of(ports, errors, at) == largest })
-}
-
-pub proof fn score_is_right(ports: [SerialPort], kept: Set<Size>, clock: Frequency) {
-  claim (score_at(ports, kept, clock) is not none)
-    == (is_usable(ports, clock) and keeps(ports, kept, errors_at(ports, clock)))
-  claim if score_at(ports, kept, clock) is some(found) {
-    is_score(ports, errors_at(ports, clock), found)
-  }
-}
-
 pub proof fn scores_are_in_order(
   ports: [SerialPort],
   kept: Set<Size>,
@@ -35,7 +9,7 @@ pub proof fn scores_are_in_order(
   first: Score,
   second: Score,
 ) {
-  require ports.size > 0, is_score(ports, a, first), is_score(ports, b, second)
+  require ports.size > 0, score.is_score(ports, a, first), score.is_score(ports, b, second)
   claim outranks(first, second, :fit(kept)) == is_better(ports, a, b)
 
   largest_decides(ports, a, b, first.largest_share, second.largest_share)
@@ -49,7 +23,7 @@ proof fn largest_decides(
   of_a: Share,
   of_b: Share,
 ) {
-  require ports.size > 0, is_largest(ports, a, of_a), is_largest(ports, b, of_b)
+  require ports.size > 0, score.is_largest(ports, a, of_a), score.is_largest(ports, b, of_b)
   claim has_smaller_shares(ports, a, b) == not share.is_at_most(of_b, of_a)
 
   if share.is_at_most(of_b, of_a) {
@@ -60,6 +34,6 @@ proof fn largest_decides(
 }
 
 proof fn worst_decides(a: [Fraction], b: [Fraction], of_a: Fraction, of_b: Fraction) {
-  require a.size > 0, is_worst(a, of_a), is_worst(b, of_b)
+  require a.size > 0, score.is_worst(a, of_a), score.is_worst(b, of_b)
   claim has_smaller_errors(a, b) == not fraction.is_at_most(of_b, of_a)
 }

@@ -7,7 +7,7 @@ proof fn same_scores(tree: Tree, goal: Goal, narrowed: Tree) {
   claim setting.all(narrowed) == setting.all(tree)
   claim setting.clocks(narrowed) == setting.clocks(tree)
   claim every at in 0..setting.all(tree).size {
-    search.score_at(narrowed, goal, at) == search.score_at(tree, goal, at)
+    score_of_position(narrowed, goal, at) == score_of_position(tree, goal, at)
   }
 
   narrowing.same_settings(tree, narrowed)
@@ -20,7 +20,8 @@ proof fn same_scores(tree: Tree, goal: Goal, narrowed: Tree) {
 
 // No port of a plan is further off than the worst error of its setting's score.
 proof fn score_bounds_plan(tree: Tree, found: Plan, clock: Frequency, best: Score) {
-  require Score.of(tree.ports, clock) == best, plan.is_tuned(tree, clock, found.ports)
+  require score_of_clock(tree.ports, :smallest_error, clock) == best,
+    plan.is_tuned(tree, clock, found.ports)
   claim every part in found.ports { fraction.is_at_most(part.error, best.worst_error) }
   claim if best.worst_error.numerator == 0 {
     every part in found.ports { part.error.numerator == 0 }
@@ -30,7 +31,7 @@ proof fn score_bounds_plan(tree: Tree, found: Plan, clock: Frequency, best: Scor
 proof fn has_position(tree: Tree, goal: Goal, factors: List<Factor>, clock: Frequency) {
   require factors.size == tree.stages.size, setting.output(tree, factors) == clock
   claim any at in 0..setting.all(tree).size {
-    search.score_at(tree, goal, at) == search.score_for(goal, tree.ports, clock)
+    score_of_position(tree, goal, at) == score_of_clock(tree.ports, goal, clock)
   }
 
   setting.all_are_listed(tree, factors)
@@ -38,18 +39,22 @@ proof fn has_position(tree: Tree, goal: Goal, factors: List<Factor>, clock: Freq
 
 // If a clock's score doesn't outrank `best`, some port is off by at least `best`'s worst error.
 proof fn some_port_is_off(tree: Tree, clock: Frequency, best: Score, error: Fraction) {
-  require not score.outranks(Score.of(tree.ports, clock), best, :smallest_error)
+  require not score.outranks(
+    score_of_clock(tree.ports, :smallest_error, clock),
+    best,
+    :smallest_error,
+  )
   require fraction.is_at_most(error, best.worst_error)
   claim any other in tree.ports { is_off_by(other, clock, error) }
 
-  if Score.of(tree.ports, clock) is some(rival) {
+  if score_of_clock(tree.ports, :smallest_error, clock) is some(rival) {
     prove fraction.is_at_most(error, rival.worst_error)
   }
 }
 
 proof fn best_is_unbeaten(tree: Tree, found: Plan, best: Score) {
   require every at in 0..setting.all(tree).size {
-    not score.outranks(search.score_at(tree, :smallest_error, at), best, :smallest_error)
+    not score.outranks(score_of_position(tree, :smallest_error, at), best, :smallest_error)
   }
 
   require every part in found.ports { fraction.is_at_most(part.error, best.worst_error) }
@@ -69,12 +74,14 @@ proof fn best_is_unbeaten(tree: Tree, found: Plan, best: Score) {
 
 proof fn no_score_means_no_plan(tree: Tree) {
   claim if every at in 0..setting.all(tree).size {
-    search.score_at(tree, :smallest_error, at) is none
+    score_of_position(tree, :smallest_error, at) is none
   } {
     every factors: List<Factor> { has_no_plan(tree, factors) }
   }
 
-  if every at in 0..setting.all(tree).size { search.score_at(tree, :smallest_error, at) is none } {
+  if every at in 0..setting.all(tree).size {
+    score_of_position(tree, :smallest_error, at) is none
+  } {
     prove every factors: List<Factor> { has_no_plan(tree, factors) } by {
       if factors.size == tree.stages.size and setting.output(tree, factors) is some(clock) {
         has_position(tree, :smallest_error, factors, clock)

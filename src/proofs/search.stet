@@ -20,11 +20,11 @@ spec fn end_of(tree: Tree, first: Int, legs: [Leg]) -> Int {
 // `best` is the best score of the first `count` settings, and the one at `at` is the first with it.
 spec fn leads(tree: Tree, goal: Goal, count: Int, best: Score?, at: Int) -> Bool {
   opaque
-  every i in 0..count { not outranks(score_at(tree, goal, i), best, goal) }
+  every i in 0..count { not outranks(score_of_position(tree, goal, i), best, goal) }
     and if best is not none {
       0 <= at < count
-        and score_at(tree, goal, at) == best
-        and every i in 0..at { outranks(best, score_at(tree, goal, i), goal) }
+        and score_of_position(tree, goal, at) == best
+        and every i in 0..at { outranks(best, score_of_position(tree, goal, i), goal) }
     }
 }
 
@@ -52,11 +52,11 @@ spec fn is_verdict(
 ) -> Bool {
   opaque
   best = if batch.winner is some(winner) { winner.score } else { record }
-  every i in first..first + count { not outranks(score_at(tree, goal, i), best, goal) }
+  every i in first..first + count { not outranks(score_of_position(tree, goal, i), best, goal) }
     and if batch.winner is some(winner) {
-      score_at(tree, goal, first + winner.at) == winner.score
+      score_of_position(tree, goal, first + winner.at) == winner.score
         and every i in first..first + winner.at {
-          outranks(winner.score, score_at(tree, goal, i), goal)
+          outranks(winner.score, score_of_position(tree, goal, i), goal)
         }
     }
 }
@@ -90,8 +90,8 @@ proof fn merge(
   if outranks(best, record, goal) {
     score.ranks_are_ordered(best, record, earlier, goal)
     prove every i in 0..first {
-      outranks(best, score_at(tree, goal, i), goal)
-        and not outranks(score_at(tree, goal, i), best, goal)
+      outranks(best, score_of_position(tree, goal, i), goal)
+        and not outranks(score_of_position(tree, goal, i), best, goal)
     }
   }
 }
@@ -122,6 +122,6 @@ proof fn tally_shows_usable(tree: Tree, goal: Goal, total: Tally?) {
     == (goal is :fit(_)
       and any clock in setting.clocks(tree) { tally.is_usable(tree.ports, clock) })
   claim if goal is :fit(_) and total is none {
-    every at in 0..setting.all(tree).size { score_at(tree, goal, at) is none }
+    every at in 0..setting.all(tree).size { score_of_position(tree, goal, at) is none }
   }
 }
