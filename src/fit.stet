@@ -1,9 +1,9 @@
 // Finds the best of some shared clocks for the goal `fit`, and tallies them.
 part proofs/fit
 
-import ./budget { Budget }
 import ./fraction { Fraction }
 import ./frequency { Frequency }
+import ./pacing { Budget }
 import ./score { Goal, Score, Winner, flagged_count, outranks, score_of_clock, share_of }
 import ./serial { SerialPort }
 import ./share { Share }

@@ -1,7 +1,7 @@
 import ./samples { plain_port }
 
 fn survey_of(ports: [SerialPort], rates: [Int], kept: [Size] = []) -> Survey {
-  var work = Budget { tunings: ports.size * rates.size }
+  var work = Budget(ports.size * rates.size)
   survey(ports, Set.of(kept), samples.clocks(rates), none, edit work)
 }
 

@@ -2,9 +2,9 @@
 part proofs/search
 
 import parallel
-import ./budget { Budget }
 import ./fit
 import ./frequency { Frequency }
+import ./pacing { BatchSize, Budget, Pace }
 import ./score { Goal, Score, outranks, score_of_clock, score_of_factors, score_of_position }
 import ./serial { SerialPort }
 import ./setting
@@ -13,13 +13,6 @@ import ./stage { Factor }
 import ./tally { Tally }
 import ./tree { Tree }
 import ./walk { Walk }
-
-// A whole round is worked through before an exact plan in it is noticed. These keep it short.
-const batches_per_round = 64
-const moves_per_batch = 1 << 14
-const tunings_per_batch = 1 << 15
-
-pub type BatchSize = Int where 1 <= it <= 1 << 20
 
 // The winning setting has a factor for each stage, and is at `position` in `setting.all`. There's a
 // tally if the goal is `fit`, unless the search stopped at a setting with no error.
@@ -35,7 +28,11 @@ pub data NotKept {}
 //
 // The batches of a round run on all cores, and each has the record from earlier rounds to beat.
 // Their winners are then compared in order, so the choice is the same on any machine.
-pub fn choose(tree: Tree, goal: Goal, batch_size: BatchSize = 4096) -> Choice {
+pub fn choose(
+  tree: Tree,
+  goal: Goal,
+  largest_batch: BatchSize = pacing.settings_per_batch,
+) -> Choice {
   spec settings = setting.all(tree)
   claim never panics except [too_many_settings]
   claim terminates
@@ -76,11 +73,7 @@ pub fn choose(tree: Tree, goal: Goal, batch_size: BatchSize = 4096) -> Choice {
   var walk = Walk.start(tree), examined: Size = 0
   var worst_port: Size? = none
   var record: Score? = none, factors = List<Factor>(), position: Size = 0, total: Tally? = none
-
-  // Batches begin small enough to tune every port at every setting, and grow while they need to
-  // tune far fewer. If one then overspends, its round is begun again with small ones.
-  small = min(batch_size, max(tunings_per_batch / tree.ports.size, 1))
-  var size: BatchSize = small
+  var pace = Pace(tree, largest_batch)
   while walk.seek(tree) {
     invariant walk.position(tree) == examined
 
@@ -92,18 +85,19 @@ pub fn choose(tree: Tree, goal: Goal, batch_size: BatchSize = 4096) -> Choice {
 
     // The tally is that of the settings so far.
     invariant is_tallied(tree, goal, 0, examined, total)
-    decreases (settings.size - examined, size)
+    decreases (settings.size - examined, pace.batch_size)
 
     spec first = examined
     spec earlier = record
     start = copy walk
-    legs = next_round(tree, edit walk, size)
-    batches = examine_all(tree, goal, legs, record, worst_port) catch budget.Overspent(_) {
-      (walk, size) = (start, min(small, size / 2))
+    legs = next_round(tree, edit walk, pace.batch_size)
+    batches = examine_all(tree, goal, legs, record, worst_port) catch pacing.Overspent(_) {
+      walk = start
+      pace.shrink()
       continue
     }
 
-    if batches.all(batch => batch.is_cheap) { size = min(2 * size, batch_size) }
+    if batches.all(batch => batch.is_cheap) { pace.grow() }
     for at, batch in batches {
       invariant examined == end_of(tree, first, legs[..at])
 
@@ -176,10 +170,8 @@ fn next_round(tree: Tree, edit walk: Walk, batch_size: BatchSize) -> List<Leg> {
   claim are_in_line(tree, first, result) and every leg in result { leg.size <= batch_size }
   claim walk.position(tree) == end_of(tree, first, result) and end_of(tree, first, result) > first
 
-  // A leg begins with a copy of the walk, so in a very long chain it needs more moves to pay off.
-  moves = max(moves_per_batch, tree.stages.size)
   var legs = List<Leg>()
-  for tried in 0..batches_per_round {
+  for tried in 0..pacing.batches_per_round {
     invariant are_in_line(tree, first, legs) and walk.position(tree) == end_of(tree, first, legs)
     invariant if tried == 0 {
       walk.is_at_setting(tree) and legs.size == 0
@@ -188,7 +180,7 @@ fn next_round(tree: Tree, edit walk: Walk, batch_size: BatchSize) -> List<Leg> {
     }
 
     start = copy walk
-    size = walk.scout(tree, batch_size, moves)
+    size = walk.scout(tree, batch_size, pacing.move_limit(tree))
     if size > 0 { legs.push(Leg { start, size }) }
   }
 
@@ -233,9 +225,7 @@ fn examine(tree: Tree, goal: Goal, leg: Leg, record: Score?, worst_port: Size?) 
     score_of_position(tree, goal, i) == score_of_clock(tree.ports, goal, clocks[i - first])
   }
 
-  // However many ports there are, a batch can afford to tune them all a few times.
-  tunings = max(tunings_per_batch, 8 * tree.ports.size)
-  var work = Budget { tunings }
+  var work = Budget.for_batch(tree)
   found = match goal {
     :smallest_error => fit.Survey {
       winner: smallest_error.best_clock(tree.ports, clocks, record, worst_port, edit work),
@@ -244,8 +234,7 @@ fn examine(tree: Tree, goal: Goal, leg: Leg, record: Score?, worst_port: Size?) 
     :fit(kept) => fit.survey(tree.ports, kept, clocks, record, edit work)
   }
 
-  is_cheap = work.tunings >= tunings / 4 * 3
-  Batch { winner: found.winner, tally: found.tally, is_cheap }
+  Batch { winner: found.winner, tally: found.tally, is_cheap: work.was_cheap() }
 }
 
 // It stops at the leg's last setting, and never looks for the one after it.

@@ -56,7 +56,7 @@ test "a record and a tally carry over from one round to the next" {
     port a rate=401 tolerance=1% bits=2/3
     port b rate=173 tolerance=1% bits=2/3
     """)
-  expect choose(sample, :smallest_error).examined > 3 * batches_per_round
+  expect choose(sample, :smallest_error).examined > 3 * pacing.batches_per_round
   expect_the_models_choice(sample, each(goals([1])), each(1, 3))
 }
 

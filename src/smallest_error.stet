@@ -1,7 +1,7 @@
 // Finds the best of some shared clocks for the goal `smallest_error`.
-import ./budget { Budget }
 import ./fraction { Fraction }
 import ./frequency { Frequency }
+import ./pacing { Budget }
 import ./score { Goal, Score, Winner, outranks, rules_out, score_of_clock }
 import ./serial { SerialPort }
 

@@ -7,7 +7,7 @@ fn winner_among(
   record: Score? = none,
   tunings: Size = 99,
 ) -> Size? {
-  var work = Budget { tunings }
+  var work = Budget(tunings)
   best_clock(ports, samples.clocks(rates), record, none, edit work)?.at
 }
 
@@ -31,7 +31,7 @@ test "a clock that only equals the record doesn't win" {
 
 test "ties use up the budget, but clocks that lose at once don't" {
   ports = [plain_port(100, 50), plain_port(100, 50)]
-  expect winner_among(ports, [100, 100, 100], tunings: 3) fails budget.Overspent {}
+  expect winner_among(ports, [100, 100, 100], tunings: 3) fails pacing.Overspent {}
   expect winner_among(ports, [100, 101, 102, 103, 104], tunings: 3) == 0
   expect winner_among(ports, [100], tunings: 0) == 0
 }
