@@ -1,22 +1,6 @@
 // Why the best of the batches' winners is the best setting of all.
 part of search
 
-spec fn is_leg(tree: Tree, leg: Leg) -> Bool {
-  leg.start.position(tree) is some(first) and first + leg.size <= setting.all(tree).size
-}
-
-// Each leg begins where the one before it ends, so no setting is left out or examined twice.
-spec fn are_in_line(tree: Tree, first: Int, legs: [Leg]) -> Bool {
-  every at, leg in legs {
-    is_leg(tree, leg) and leg.start.position(tree) == end_of(tree, first, legs[..at])
-  }
-}
-
-spec fn end_of(tree: Tree, first: Int, legs: [Leg]) -> Int {
-  leg = legs.last() else return first
-  (leg.start.position(tree) else 0) + leg.size
-}
-
 // `best` is the best score of the first `count` settings, and the one at `at` is the first with it.
 spec fn leads(tree: Tree, goal: Goal, count: Int, best: Score?, at: Int) -> Bool {
   opaque
@@ -25,39 +9,6 @@ spec fn leads(tree: Tree, goal: Goal, count: Int, best: Score?, at: Int) -> Bool
       0 <= at < count
         and score_of_position(tree, goal, at) == best
         and every i in 0..at { outranks(best, score_of_position(tree, goal, i), goal) }
-    }
-}
-
-spec fn is_batch(
-  tree: Tree,
-  goal: Goal,
-  first: Int,
-  count: Int,
-  record: Score?,
-  batch: Batch,
-) -> Bool {
-  is_verdict(tree, goal, first, count, record, batch)
-    and if batch.winner is some(winner) { winner.at < count }
-    and is_tallied(tree, goal, first, first + count, batch.tally)
-}
-
-// The batch is right about the settings from `first` on, given the record that it had to beat.
-spec fn is_verdict(
-  tree: Tree,
-  goal: Goal,
-  first: Int,
-  count: Int,
-  record: Score?,
-  batch: Batch,
-) -> Bool {
-  opaque
-  best = if batch.winner is some(winner) { winner.score } else { record }
-  every i in first..first + count { not outranks(score_of_position(tree, goal, i), best, goal) }
-    and if batch.winner is some(winner) {
-      score_of_position(tree, goal, first + winner.at) == winner.score
-        and every i in first..first + winner.at {
-          outranks(winner.score, score_of_position(tree, goal, i), goal)
-        }
     }
 }
 
@@ -70,15 +21,15 @@ proof fn merge(
   record: Score?,
   at: Int,
   count: Int,
-  batch: Batch,
+  finding: Finding,
 ) {
   require first >= 0,
     count >= 0,
     leads(tree, goal, first, record, at),
-    is_verdict(tree, goal, first, count, earlier, batch)
+    round.is_verdict(tree, goal, first, count, earlier, finding)
   require not outranks(earlier, record, goal)
-  require if batch.winner is some(winner) { winner.at < count }
-  claim if batch.winner is some(winner) and outranks(winner.score, record, goal) {
+  require if finding.winner is some(winner) { winner.at < count }
+  claim if finding.winner is some(winner) and outranks(winner.score, record, goal) {
     leads(tree, goal, first + count, winner.score, first + winner.at)
       and not outranks(earlier, winner.score, goal)
   } else {
@@ -86,7 +37,7 @@ proof fn merge(
   }
 
   // What outranks the record outranks every setting that the record leads.
-  best = if batch.winner is some(winner) { winner.score } else { earlier }
+  best = if finding.winner is some(winner) { winner.score } else { earlier }
   if outranks(best, record, goal) {
     score.ranks_are_ordered(best, record, earlier, goal)
     prove every i in 0..first {
