@@ -2,7 +2,7 @@
 import parallel
 import ./fit
 import ./frequency { Frequency }
-import ./pacing { BatchSize, Budget }
+import ./pacing { BatchSize, Budget, Pace }
 import ./score { Goal, Score, Winner, outranks, score_of_clock, score_of_position }
 import ./setting
 import ./smallest_error
@@ -17,8 +17,46 @@ pub data Batch { start: Walk, size: BatchSize }
 // What came of examining a batch. It has no winner unless one of its settings beat the record.
 pub data Finding { winner: Winner?, tally: Tally?, is_cheap: Bool }
 
+// There's a finding for each batch.
+pub data Round { batches: List<Batch>, findings: List<Finding> }
+
+// Examines at least one more setting, and leaves the walk after the last. `record` is the score to
+// beat, and `worst_port` is the hint that came with it.
+pub fn run(
+  tree: Tree,
+  goal: Goal,
+  edit walk: Walk,
+  edit pace: Pace,
+  record: Score?,
+  worst_port: Size?,
+) -> Round {
+  proved require walk.is_at_setting(tree)
+  spec first = (old walk).position(tree) else 0
+  claim never panics
+  claim terminates
+  claim is_right(tree, goal, first, record, result)
+  claim walk.position(tree) == end_of(tree, first, result.batches)
+  claim end_of(tree, first, result.batches) > first
+
+  start = copy walk
+  loop {
+    invariant walk == start
+    decreases pace.batch_size
+
+    batches = next_batches(tree, edit walk, pace.batch_size)
+    findings = examine_all(tree, goal, batches, record, worst_port) catch pacing.Overspent(_) {
+      walk = start
+      pace.shrink()
+      continue
+    }
+
+    if findings.all(finding => finding.is_cheap) { pace.grow() }
+    return Round { batches, findings }
+  }
+}
+
 // Takes the walk through the next round's settings, and divides them into batches.
-pub fn next_batches(tree: Tree, edit walk: Walk, batch_size: BatchSize) -> List<Batch> {
+fn next_batches(tree: Tree, edit walk: Walk, batch_size: BatchSize) -> List<Batch> {
   proved require walk.is_at_setting(tree)
   spec first = (old walk).position(tree) else 0
   claim never panics
@@ -44,7 +82,7 @@ pub fn next_batches(tree: Tree, edit walk: Walk, batch_size: BatchSize) -> List<
   batches
 }
 
-pub fn examine_all(
+fn examine_all(
   tree: Tree,
   goal: Goal,
   batches: [Batch],
@@ -57,12 +95,7 @@ pub fn examine_all(
     any batch in batches { batch.size > 1 }
   }
 
-  claim if succeeds {
-    result.size == batches.size and every at, finding in result {
-      batches[at].start.position(tree) is some(first)
-        and is_finding(tree, goal, first, batches[at].size, record, finding)
-    }
-  }
+  claim if succeeds { are_findings(tree, goal, batches, record, result) }
 
   parallel.map(batches, batch => examine(tree, goal, batch, record, worst_port))
 }
@@ -128,12 +161,18 @@ pub fn Batch.factors(self, tree: Tree, at: Size) -> List<Factor> {
   walk.factors(tree)
 }
 
-pub spec fn is_batch(tree: Tree, batch: Batch) -> Bool {
+// The round covers the settings from `first` on, and each of its findings is right.
+pub spec fn is_right(tree: Tree, goal: Goal, first: Int, record: Score?, round: Round) -> Bool {
+  are_in_line(tree, first, round.batches)
+    and are_findings(tree, goal, round.batches, record, round.findings)
+}
+
+spec fn is_batch(tree: Tree, batch: Batch) -> Bool {
   batch.start.position(tree) is some(first) and first + batch.size <= setting.all(tree).size
 }
 
 // Each batch begins where the one before it ends, so no setting is left out or examined twice.
-pub spec fn are_in_line(tree: Tree, first: Int, batches: [Batch]) -> Bool {
+spec fn are_in_line(tree: Tree, first: Int, batches: [Batch]) -> Bool {
   every at, batch in batches {
     is_batch(tree, batch) and batch.start.position(tree) == end_of(tree, first, batches[..at])
   }
@@ -142,6 +181,19 @@ pub spec fn are_in_line(tree: Tree, first: Int, batches: [Batch]) -> Bool {
 pub spec fn end_of(tree: Tree, first: Int, batches: [Batch]) -> Int {
   batch = batches.last() else return first
   (batch.start.position(tree) else 0) + batch.size
+}
+
+spec fn are_findings(
+  tree: Tree,
+  goal: Goal,
+  batches: [Batch],
+  record: Score?,
+  findings: [Finding],
+) -> Bool {
+  findings.size == batches.size and every at, finding in findings {
+    batches[at].start.position(tree) is some(first)
+      and is_finding(tree, goal, first, batches[at].size, record, finding)
+  }
 }
 
 pub spec fn is_finding(

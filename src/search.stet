@@ -2,7 +2,7 @@
 part proofs/search
 
 import ./pacing { BatchSize, Pace }
-import ./round { Finding, is_tallied }
+import ./round { Batch, Finding, Round, is_tallied }
 import ./score { Goal, Score, outranks, score_of_factors, score_of_position }
 import ./setting
 import ./stage { Factor }
@@ -66,67 +66,92 @@ pub fn choose(
   claim fails == every i in 0..settings.size { score_of_position(tree, goal, i) is none }
   claim (fails walk.NoSetting(_)) == (settings.size == 0)
 
-  var walk = Walk.start(tree), examined: Size = 0
-  var worst_port: Size? = none
-  var record: Score? = none, factors = List<Factor>(), position: Size = 0, total: Tally? = none
-  var pace = Pace(tree, largest_batch)
-  while walk.seek(tree) {
-    invariant walk.position(tree) == examined
+  var walk = Walk.start(tree), pace = Pace(tree, largest_batch), standings = Standings {}
+  while not standings.is_exact() and walk.seek(tree) {
+    invariant standings.is_right(tree, goal)
+    invariant standings.is_exact() or walk.position(tree) == standings.examined
+    decreases if standings.is_exact() { 0 } else { settings.size - standings.examined }
 
-    // The record is the first best of the settings so far.
-    invariant leads(tree, goal, examined, record, position)
-    invariant if record is some(best) {
-      best.worst_error.numerator > 0 and position < settings.size and factors == settings[position]
-    }
+    leader = standings.leader
+    next = round.run(tree, goal, edit walk, edit pace, leader?.score, leader?.worst_port)
+    standings.add_round(tree, goal, next)
+  }
 
-    // The tally is that of the settings so far.
-    invariant is_tallied(tree, goal, 0, examined, total)
-    decreases (settings.size - examined, pace.batch_size)
+  Standings { examined, leader, tally: total } = take standings
+  proof if is_tallied(tree, goal, 0, settings.size, total) { tally_shows_usable(tree, goal, total) }
+  if leader is none and total is not none { fail NotKept {} }
+  best = leader else fail NoDivider {}
+  Choice { factors: best.factors, examined, position: best.position, tally: total }
+}
 
-    spec first = examined
-    spec earlier = record
-    start = copy walk
-    batches = round.next_batches(tree, edit walk, pace.batch_size)
-    findings = round.examine_all(
-      tree, goal, batches, record, worst_port,
-    ) catch pacing.Overspent(_) {
-      walk = start
-      pace.shrink()
-      continue
-    }
+// What's known after the first `examined` settings.
+data Standings { examined: Size = 0, leader: Leader? = none, tally: Tally? = none }
 
-    if findings.all(finding => finding.is_cheap) { pace.grow() }
-    for at, finding in findings {
-      invariant examined == round.end_of(tree, first, batches[..at])
+// The first setting with the best score so far. That score is the record.
+data Leader { score: Score, position: Size, factors: List<Factor>, worst_port: Size? }
 
-      // The record is the best so far, so it's at least as good as the one that this batch had.
-      invariant leads(tree, goal, examined, record, position)
-        and not outranks(earlier, record, goal)
+fn Standings.is_exact(self) -> Bool {
+  @leader is some(best) and best.score.worst_error.numerator == 0
+}
 
-      proof merge(tree, goal, examined, earlier, record, position, batches[at].size, finding)
-      end = Size.of(examined + batches[at].size) else too_many_settings(tree)
-      if finding.winner is some(winner) and winner.score.beats(record, goal) {
-        (record, worst_port) = (winner.score, winner.worst_port)
-        position = examined + winner.at
-        factors = batches[at].factors(tree, winner.at)
-        if winner.score.worst_error.numerator == 0 {
-          // Nothing outranks a setting with no error, so it also leads those that weren't examined.
-          prove leads(tree, goal, settings.size, record, position)
+fn Standings.add_round(edit self, tree: Tree, goal: Goal, next: Round) {
+  proved require @is_right(tree, goal) and not @is_exact()
+  proved require round.is_right(tree, goal, @examined, @leader?.score, next)
+  spec first = old @examined
+  spec record = (old @leader)?.score
+  claim never panics except [too_many_settings]
+  claim terminates
+  claim @is_right(tree, goal)
+  claim @is_exact() or @examined == round.end_of(tree, first, next.batches)
 
-          return Choice { factors, examined: position + 1, position, tally: none }
-        }
-      }
+  for at, batch in next.batches {
+    invariant @is_right(tree, goal) and not @is_exact()
+    invariant @examined == round.end_of(tree, first, next.batches[..at])
 
-      proof join_tallies(tree, goal, examined, end, total, finding.tally)
-      total = tally.join(total, finding.tally)
-      examined = end
+    // The leader is at least as good as the record that the whole round had to beat.
+    invariant not outranks(record, @leader?.score, goal)
+
+    @add_batch(tree, goal, batch, next.findings[at], proof_only(record))
+    if @is_exact() { return }
+  }
+}
+
+// The standings end at a setting with no error, even partway through a batch, and have no tally.
+fn Standings.add_batch(
+  edit self,
+  tree: Tree,
+  goal: Goal,
+  batch: Batch,
+  finding: Finding,
+  record: ProofOnly<Score?>,  // that the batch had to beat
+) {
+  proved require @is_right(tree, goal) and not @is_exact()
+  proved require batch.start.position(tree) == @examined
+  proved require round.is_finding(tree, goal, @examined, batch.size, record, finding)
+  proved require not outranks(record, @leader?.score, goal)
+  claim never panics except [too_many_settings]
+  claim terminates
+  claim @is_right(tree, goal) and not outranks(record, @leader?.score, goal)
+  claim @is_exact() or @examined == old @examined + batch.size
+
+  proof merge(tree, goal, @examined, record, @leader, batch.size, finding)
+  end = Size.of(@examined + batch.size) else too_many_settings(tree)
+  if finding.winner is some(winner) and winner.score.beats(@leader?.score, goal) {
+    position = @examined + winner.at
+    factors = batch.factors(tree, winner.at)
+    @leader = Leader { score: winner.score, position, factors, worst_port: winner.worst_port }
+    if @is_exact() {
+      // Nothing outranks a setting with no error, so it also leads those that weren't examined.
+      prove leads(tree, goal, setting.all(tree).size, winner.score, position)
+
+      (@examined, @tally) = (position + 1, none)
+      return
     }
   }
 
-  proof tally_shows_usable(tree, goal, total)
-  if record is none and total is not none { fail NotKept {} }
-  if record is none { fail NoDivider {} }
-  Choice { factors, examined, position, tally: total }
+  proof join_tallies(tree, goal, @examined, end, @tally, finding.tally)
+  @tally = tally.join(@tally.take(), finding.tally)
+  @examined = end
 }
 
 // No setting outranks the one at this position, and it outranks all with lower register values.
@@ -140,7 +165,7 @@ pub spec fn is_first_best(tree: Tree, goal: Goal, at: Int) -> Bool {
     }
 }
 
-// At the speed in README.md, this would take over 80 years.
+// At the speed in README.md, this would take decades.
 pub fn too_many_settings(tree: Tree) -> never {
   // The claims let this panic off, so it mustn't be reached for any smaller search.
   proved require setting.all(tree).size > 1 << 56

@@ -1,6 +1,19 @@
 // Why the best of the batches' winners is the best setting of all.
 part of search
 
+spec fn Standings.is_right(self, tree: Tree, goal: Goal) -> Bool {
+  settings = setting.all(tree)
+  (record, position) = (@leader?.score, @leader?.position else 0)
+  if @leader is some(best) and settings.get(position) != best.factors { return false }
+  if @is_exact() {
+    leads(tree, goal, settings.size, record, position)
+      and @examined == position + 1
+      and @tally is none
+  } else {
+    leads(tree, goal, @examined, record, position) and is_tallied(tree, goal, 0, @examined, @tally)
+  }
+}
+
 // `best` is the best score of the first `count` settings, and the one at `at` is the first with it.
 spec fn leads(tree: Tree, goal: Goal, count: Int, best: Score?, at: Int) -> Bool {
   opaque
@@ -18,17 +31,20 @@ proof fn merge(
   goal: Goal,
   first: Int,
   earlier: Score?,
-  record: Score?,
-  at: Int,
+  leader: Leader?,
   count: Int,
   finding: Finding,
 ) {
+  spec record = leader?.score
+  spec at = leader?.position else 0
+
   require first >= 0,
     count >= 0,
     leads(tree, goal, first, record, at),
     round.is_verdict(tree, goal, first, count, earlier, finding)
   require not outranks(earlier, record, goal)
   require if finding.winner is some(winner) { winner.at < count }
+
   claim if finding.winner is some(winner) and outranks(winner.score, record, goal) {
     leads(tree, goal, first + count, winner.score, first + winner.at)
       and not outranks(earlier, winner.score, goal)
