@@ -23,23 +23,25 @@ pub spec fn is_within(limits: Limits, numerator: Int, denominator: Int) -> Bool 
   limits.low * denominator <= numerator <= limits.high * denominator
 }
 
-pub spec fn Limits.contains(self, part: Limits) -> Bool { @low <= part.low and part.high <= @high }
-
-pub spec fn is_covered(parts: [Limits], clock: Frequency) -> Bool {
-  any part in parts { is_within(part, clock.numerator, clock.divisor) }
+pub spec fn Limits.contains(self, range: Limits) -> Bool {
+  @low <= range.low and range.high <= @high
 }
 
-// Returns the narrowest limits that contain all the parts, or none if there are no parts.
-pub fn span(parts: [Limits]) -> Limits? {
+pub spec fn is_covered(ranges: [Limits], clock: Frequency) -> Bool {
+  any range in ranges { is_within(range, clock.numerator, clock.divisor) }
+}
+
+// Returns the narrowest limits that contain all the ranges, or none if there are no ranges.
+pub fn span(ranges: [Limits]) -> Limits? {
   claim never panics
-  claim (result is none) == (parts.size == 0)
+  claim (result is none) == (ranges.size == 0)
   claim if result is some(whole) {
-    every part in parts { whole.contains(part) }
-      and any part in parts { part.low == whole.low }
-      and any part in parts { part.high == whole.high }
+    every range in ranges { whole.contains(range) }
+      and any range in ranges { range.low == whole.low }
+      and any range in ranges { range.high == whole.high }
   }
 
-  lowest = try parts.min_by(part => part.low)
-  highest = try parts.max_by(part => part.high)
+  lowest = try ranges.min_by(range => range.low)
+  highest = try ranges.max_by(range => range.high)
   Limits { low: lowest.low, high: highest.high }
 }

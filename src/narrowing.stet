@@ -4,12 +4,12 @@ part proofs/narrowing
 
 import ./frequency { Frequency, Limits }
 import ./setting
-import ./stage { Factor, Stage }
+import ./stage { Factor, Factors, Stage, ceil_div, leads_into }
 import ./tree { Tree, bound_grows, divisor_bound }
 import ./walk { Walk }
 
-// Narrowing handles about this many parts of ranges at most, over all the stages.
-const most_parts = 1 << 20
+// Narrowing handles about this many ranges at most, over all the stages.
+const max_total_ranges = 1 << 20
 
 // Returns the tree with just its first `count` stages, and their limits narrowed. If it's none,
 // those stages have no allowed setting.
@@ -28,8 +28,8 @@ pub fn narrow(tree: Tree, count: Size) -> Tree? {
     own_limits_keep(tree, count, factors)
   }
 
-  // These are the parts of a stage's range that the later stages can use. The walk only needs their
-  // span, but an end of an earlier range may be useless because it leads into a gap between them.
+  // These are the ranges of a stage's output that the later stages can use. The walk only needs
+  // their span, but an earlier stage's limit may be useless because it leads into a gap in them.
   var usable: List<Limits> = [stages.last()?.limits else frequency.no_limits]
   for at in reverse 1..count {
     // Narrower limits gain no setting.
@@ -40,11 +40,11 @@ pub fn narrow(tree: Tree, count: Size) -> Tree? {
     invariant every factors: List<Factor> { covers(tree, count, at, usable, factors) }
 
     // Each stage may add parts, and each of those may be carried through all the others.
-    most = most_parts / count / count
-    spec outputs = usable
-    usable = usable_inputs(stages[at], stages[at - 1].limits, usable, most)
+    max_ranges = max_total_ranges / count / count
+    spec targets = usable
+    usable = usable_inputs(stages[at], stages[at - 1].limits, usable, max_ranges)
     prove every factors: List<Factor> { covers(tree, count, at, usable, factors) } by {
-      input_is_usable(tree, stages, at, outputs, usable, factors)
+      input_is_usable(tree, stages, at, targets, usable, factors)
     }
 
     stages[at - 1].limits = try frequency.span(usable)
@@ -63,20 +63,130 @@ pub fn narrow(tree: Tree, count: Size) -> Tree? {
   narrowed
 }
 
-// Returns the parts of `inputs` that the stage can take into any of `outputs`. After `most` parts,
-// it gives just one for each output. Small factors come first, and they have the widest gaps.
-fn usable_inputs(part: Stage, inputs: Limits, outputs: [Limits], most: Size) -> List<Limits> {
+// Returns the ranges of `inputs` that the stage can take into any of `targets`. After `max_ranges`,
+// it gives just one for each target. Small factors come first, and they have the widest gaps.
+fn usable_inputs(
+  stage: Stage,
+  inputs: Limits,
+  targets: [Limits],
+  max_ranges: Size,
+) -> List<Limits> {
   claim never panics
   claim terminates
   claim every range in result { inputs.contains(range) }
-  claim are_all_inputs(part, inputs, outputs, result)
+  claim are_all_inputs(stage, inputs, targets, result)
 
-  var found = List<Limits>()
-  for range in outputs {
-    found.append(part.usable_inputs(inputs, range, max(most - found.size, 0)))
+  var ranges = List<Limits>()
+  for outputs in targets {
+    ranges.append(linked_inputs(stage, inputs, outputs, max(max_ranges - ranges.size, 0)))
   }
 
-  found
+  ranges
+}
+
+// Returns the ranges of `inputs` that some factor takes into the one range `outputs`. It rounds
+// outward, and joins any past `max_ranges`, so no input that can be used is left out.
+fn linked_inputs(stage: Stage, inputs: Limits, outputs: Limits, max_ranges: Size) -> List<Limits> {
+  claim never panics
+  claim terminates
+  claim every range in result { inputs.contains(range) }
+  claim every input: Frequency, factor: Factor {
+    if links(stage, input, factor, inputs, outputs) { frequency.is_covered(result, input) }
+  }
+
+  factors = linking_factors(stage, inputs, outputs) else return []
+  var ranges = List<Limits>(), first = factors.first
+  loop {
+    invariant every input: Frequency, factor: Factor {
+      if factor < first and links(stage, input, factor, inputs, outputs) {
+        frequency.is_covered(ranges, input)
+      }
+    }
+
+    decreases factors.last - first
+
+    // Once two neighboring factors' inputs meet, those of all larger factors do.
+    has_gap = i128(outputs.high) * first < i128(outputs.low) * (first + 1)
+    last = if has_gap and ranges.size + 1 < max_ranges { first } else { factors.last }
+    if input_span(stage, Factors { first, last }, inputs, outputs) is some(range) {
+      ranges.push(range)
+    }
+
+    if last == factors.last { return ranges }
+    first = last + 1
+  }
+}
+
+// The input is one of `inputs`, and this factor takes it into `outputs`.
+spec fn links(
+  stage: Stage,
+  input: Frequency,
+  factor: Int,
+  inputs: Limits,
+  outputs: Limits,
+) -> Bool {
+  frequency.is_within(inputs, input.numerator, input.divisor)
+    and leads_into(stage, input, factor, outputs)
+}
+
+// Returns the factors that take any of `inputs` into `outputs`.
+fn linking_factors(stage: Stage, inputs: Limits, outputs: Limits) -> Factors? {
+  claim never panics
+  claim every input: Frequency, factor: Factor {
+    if links(stage, input, factor, inputs, outputs) {
+      result is some(found) and found.first <= factor <= found.last
+    }
+  }
+
+  (slow, fast) = match stage.operation {
+    :multiply => (inputs, outputs)
+    :divide => (outputs, inputs)
+  }
+
+  prove every input: Frequency, factor: Factor {
+    if links(stage, input, factor, inputs, outputs) {
+      fast.low <= slow.high * factor and slow.low * factor <= fast.high
+    }
+  } by {
+    match stage.operation {
+      :multiply => ranges_meet(slow, fast, input.numerator, input.divisor, factor)
+      :divide => ranges_meet(slow, fast, input.numerator, input.divisor * factor, factor)
+    }
+  }
+
+  first = max(fast.low.ceil_div(slow.high), stage.factors.first)
+  last = if slow.low == 0 {
+    stage.factors.last
+  } else {
+    min(fast.high / slow.low, stage.factors.last)
+  }
+
+  if first <= last { Factors { first, last } } else { none }
+}
+
+// Narrows `inputs`, by what even the furthest of these factors can't take into `outputs`.
+fn input_span(stage: Stage, factors: Factors, inputs: Limits, outputs: Limits) -> Limits? {
+  claim never panics
+  claim if result is some(usable) { inputs.contains(usable) }
+  claim every input: Frequency, factor: Factor {
+    if factors.first <= factor <= factors.last and links(stage, input, factor, inputs, outputs) {
+      result is some(usable) and frequency.is_within(usable, input.numerator, input.divisor)
+    }
+  }
+
+  (slowest, fastest) = match stage.operation {
+    :multiply => (i128(outputs.low) / factors.last, ceil_div(outputs.high, factors.first))
+    :divide => (i128(outputs.low) * factors.first, i128(outputs.high) * factors.last)
+  }
+
+  prove every input: Frequency, factor: Factor {
+    if factors.first <= factor <= factors.last and leads_into(stage, input, factor, outputs) {
+      slowest * input.divisor <= input.numerator <= fastest * input.divisor
+    }
+  }
+
+  (low, high) = (max(slowest, inputs.low), min(fastest, inputs.high))
+  if low <= high { Limits { low: Int(low), high: Int(high) } } else { none }
 }
 
 // No setting is lost or gained, and each gives the same clock.

@@ -34,8 +34,21 @@ test "the last stage's limits reach back to the first, and are rounded outward" 
     port p rate=1 tolerance=1% bits=1/8
     """)
   expect narrow(sample, 3) is some(narrowed)
-    and narrowed.stages.map(part => (part.limits.low, part.limits.high))
+    and narrowed.stages.map(stage => (stage.limits.low, stage.limits.high))
       == [(2857, 33_334), (20_000, 100_000), (10_000, 20_000)]
+}
+
+test "each factor has its own range of the inputs, until they meet or there are too many" {
+  (inputs, outputs) = (Limits { low: 45, high: 400 }, Limits { low: 40, high: 50 })
+  (max_ranges, expected) = each(
+    (9, "[(45, 50), (80, 100), (120, 150), (160, 400)]"),
+    (2, "[(45, 50), (80, 400)]"),
+    (0, "[(45, 400)]"),
+  )
+  factors = Factors { first: 1, last: 256 }
+  divider = Stage { name: "a", operation: :divide, bits: 8, offset: 1, factors, limits: outputs }
+  ranges = linked_inputs(divider, inputs, outputs, max_ranges)
+  expect "{ranges.map(range => (range.low, range.high))}" == expected
 }
 
 // Three factors of up to 6 always divide this, so no limit has to be rounded.
@@ -56,12 +69,12 @@ fn draw_chain(edit rng: random.Rng) -> List<Stage> {
   })
 }
 
-// Tries every factor of the later stages, and lists the parts of `range` that get through them. The
-// first of those stages takes in `top / bottom` times a frequency of the range.
-fn usable_parts(range: (Int, Int), later: [Stage], top: Int, bottom: Int) -> List<(Int, Int)> {
+// Tries every factor of the later stages, and lists the ranges within `range` that get through
+// them. The first of those stages takes in `top / bottom` times a frequency of the range.
+fn usable_ranges(range: (Int, Int), later: [Stage], top: Int, bottom: Int) -> List<(Int, Int)> {
   if range.0 > range.1 { return [] }
   next = later.first() else return [range]
-  var parts = List<(Int, Int)>()
+  var ranges = List<(Int, Int)>()
   for factor in next.factors.first..=next.factors.last {
     (up, down) = if next.operation is :divide {
       (top, bottom * factor)
@@ -69,11 +82,11 @@ fn usable_parts(range: (Int, Int), later: [Stage], top: Int, bottom: Int) -> Lis
       (top * factor, bottom)
     }
 
-    part = (max(range.0, next.limits.low * down / up), min(range.1, next.limits.high * down / up))
-    parts.append(usable_parts(part, later[1..], up, down))
+    within = (max(range.0, next.limits.low * down / up), min(range.1, next.limits.high * down / up))
+    ranges.append(usable_ranges(within, later[1..], up, down))
   }
 
-  parts
+  ranges
 }
 
 test "no range is left with an end that the later stages can't use" (seed: u64) {
@@ -81,8 +94,8 @@ test "no range is left with an end that the later stages can't use" (seed: u64) 
   for _ in 0..20 {
     stages = draw_chain(edit rng)
     narrowed = narrow(Tree { ..samples.small_tree(seed), stages }, stages.size)
-    for at, part in stages {
-      usable = usable_parts((part.limits.low, part.limits.high), stages[at + 1..], 1, 1)
+    for at, stage in stages {
+      usable = usable_ranges((stage.limits.low, stage.limits.high), stages[at + 1..], 1, 1)
       if usable.is_empty() { expect narrowed is none }
       if narrowed is some(found) {
         expect found.stages[at].limits.low == usable.map(range => range.0).min()

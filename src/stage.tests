@@ -22,17 +22,6 @@ test "limits that fall between two factors allow none" {
   expect stage(:divide, 6, 9).allowed_factors(ten) is none
 }
 
-test "each factor has its own part of the inputs, until they meet or there are too many" {
-  (inputs, outputs) = (Limits { low: 45, high: 400 }, Limits { low: 40, high: 50 })
-  (most, expected) = each(
-    (9, "[(45, 50), (80, 100), (120, 150), (160, 400)]"),
-    (2, "[(45, 50), (80, 400)]"),
-    (0, "[(45, 400)]"),
-  )
-  parts = stage(:divide, 40, 50).usable_inputs(inputs, outputs, most)
-  expect "{parts.map(part => (part.low, part.high))}" == expected
-}
-
 test "a register holds its factor less the offset" {
   expect stage(:divide, 0, 1).register(1) == 0
   expect stage(:divide, 0, 1).register(256) == 255

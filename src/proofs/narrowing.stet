@@ -3,17 +3,17 @@ part of narrowing
 
 // These are the tree's first stages, with limits that are no wider.
 spec fn is_narrower(tree: Tree, stages: [Stage]) -> Bool {
-  stages.size <= tree.stages.size and every at, part in stages {
-    part.operation == tree.stages[at].operation
-      and part.factors == tree.stages[at].factors
-      and tree.stages[at].limits.contains(part.limits)
+  stages.size <= tree.stages.size and every at, stage in stages {
+    stage.operation == tree.stages[at].operation
+      and stage.factors == tree.stages[at].factors
+      and tree.stages[at].limits.contains(stage.limits)
   }
 }
 
 // If the tree allows these factors, each stage's output is also within its narrower limits.
 spec fn keeps(tree: Tree, stages: [Stage], factors: [Factor]) -> Bool {
   if factors.size == stages.size and setting.output(tree, factors) is not none {
-    every at, part in stages { passes(tree, factors[..at + 1], part.limits) }
+    every at, stage in stages { passes(tree, factors[..at + 1], stage.limits) }
   }
 }
 
@@ -33,18 +33,18 @@ proof fn own_limits_keep(tree: Tree, count: Int, factors: [Factor]) {
   }
 }
 
-// If the tree allows these `count` factors, the first `depth` give an output in one of the parts.
-spec fn covers(tree: Tree, count: Int, depth: Int, parts: [Limits], factors: [Factor]) -> Bool {
+// If the tree allows these `count` factors, the first `depth` give an output in one of the ranges.
+spec fn covers(tree: Tree, count: Int, depth: Int, ranges: [Limits], factors: [Factor]) -> Bool {
   if 0 <= depth <= factors.size == count and setting.output(tree, factors) is not none {
-    setting.output(tree, factors[..depth]) is some(clock) and frequency.is_covered(parts, clock)
+    setting.output(tree, factors[..depth]) is some(clock) and frequency.is_covered(ranges, clock)
   }
 }
 
-// `found` has each of `inputs` that the stage can take into one of `outputs`.
-spec fn are_all_inputs(part: Stage, inputs: Limits, outputs: [Limits], found: [Limits]) -> Bool {
-  every range in outputs {
+// `found` has each of `inputs` that the stage can take into one of `targets`.
+spec fn are_all_inputs(stage: Stage, inputs: Limits, targets: [Limits], found: [Limits]) -> Bool {
+  every outputs in targets {
     every input: Frequency, factor: Factor {
-      if stage.links(part, input, factor, inputs, range) { frequency.is_covered(found, input) }
+      if links(stage, input, factor, inputs, outputs) { frequency.is_covered(found, input) }
     }
   }
 }
@@ -54,13 +54,13 @@ proof fn input_is_usable(
   tree: Tree,
   stages: [Stage],
   at: Int,
-  outputs: [Limits],
+  targets: [Limits],
   inputs: [Limits],
   factors: [Factor],
 ) {
   require is_narrower(tree, stages), keeps(tree, stages, factors), 0 < at < stages.size
-  require covers(tree, stages.size, at + 1, outputs, factors)
-  require are_all_inputs(stages[at], stages[at - 1].limits, outputs, inputs)
+  require covers(tree, stages.size, at + 1, targets, factors)
+  require are_all_inputs(stages[at], stages[at - 1].limits, targets, inputs)
   claim covers(tree, stages.size, at, inputs, factors)
 
   if factors.size == stages.size and setting.output(tree, factors) is not none {
@@ -105,4 +105,12 @@ proof fn dead_end_is_empty(tree: Tree, start: [Factor], least: Int) {
   decreases (1 << 33) - least
 
   if 1 <= least < 1 << 33 { dead_end_is_empty(tree, start, least + 1) }
+}
+
+proof fn ranges_meet(slow: Limits, fast: Limits, top: Int, bottom: Int, factor: Factor) {
+  require bottom > 0
+  claim if frequency.is_within(slow, top, bottom)
+      and frequency.is_within(fast, top * factor, bottom) {
+    fast.low <= slow.high * factor and slow.low * factor <= fast.high
+  }
 }
