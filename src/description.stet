@@ -1,8 +1,8 @@
 // Reads the text that describes a tree. README.md gives its format.
 must only panic explicitly
 
-import unicode
 import ./frequency { Limits, Millihertz }
+import ./names { NameSet }
 import ./quantity
 import ./serial { Offset, Offsets, Oversample, Registers, SerialPort, Tolerance }
 import ./stage { Bits, Factors, Operation, Stage }
@@ -35,17 +35,6 @@ pub fn parse(text: Str) -> Tree {
   Tree { crystal, stages: draft.stages, ports: draft.ports }
 }
 
-// Finds a port's position by its name, which matches as it does within a description.
-pub type PortNames { positions: Map<Text, Size> }
-
-pub fn PortNames.of(tree: Tree) -> PortNames {
-  var positions = Map<Text, Size>()
-  for at, part in tree.ports { positions[visible(part.name)] = at }
-  PortNames { positions }
-}
-
-pub fn PortNames.find(self, name: Str) -> Size? { @positions.get(visible(name)) }
-
 // What's wrong with the line that's being read.
 data Problem { message: Text }
 
@@ -55,7 +44,7 @@ type Draft {
   crystal: Millihertz? = none,
   stages: List<Stage> = [],
   ports: List<SerialPort> = [],
-  names: Set<Text> = Set(),  // of the report's rows, as `visible` gives them
+  taken_names: NameSet = NameSet(),
 }
 
 fn Draft.add_line(edit self, line: Str) {
@@ -80,7 +69,7 @@ fn Draft.add(edit self, words: [Str]) {
     if @crystal is not none { fail problem("there's already a crystal") }
     [_, value] = words else fail problem("a crystal has just a frequency, as in: crystal 25MHz")
     @crystal = read_frequency("crystal {value}", value)
-    @names.add("crystal")
+    _ = @taken_names.add("crystal")
   } else if Operation.from_name(kind) is some(operation) {
     fields = @begin_part(words)
     if not @ports.is_empty() { fail problem("the stages have to come before the ports") }
@@ -96,12 +85,12 @@ fn Draft.add(edit self, words: [Str]) {
 // Begins a stage or a port, whose words are its kind, its name and its fields.
 fn Draft.begin_part(edit self, words: [Str]) -> Fields {
   if @crystal is none { fail problem("the crystal has to come first") }
-  if words.size < 2 or words[1].contains("=") or visible(words[1]).is_empty() {
+  if words.size < 2 or words[1].contains("=") or not names.can_be_seen(words[1]) {
     fail problem("expected a name after the first word")
   }
 
   name = words[1]
-  if not @names.add(visible(name)) { fail problem("the name {name} is already in use") }
+  if not @taken_names.add(name) { fail problem("the name {name} is already in use") }
 
   var values = Map<Text, Text>()
   for at, word in words[2..] {
@@ -120,23 +109,6 @@ fn Draft.begin_part(edit self, words: [Str]) -> Fields {
   }
 
   Fields { name, values }
-}
-
-// What a reader can make out of a name.
-fn visible(name: Str) -> Text {
-  var kept = ""
-  for c in name.chars {
-    if is_visible(c) { kept.push_char(c) }
-  }
-
-  unicode.nfc(kept)
-}
-
-// Unicode calls the blank braille cell a symbol. A table prints U+FFFD for any control character.
-fn is_visible(c: Char) -> Bool {
-  unicode.is_printable(c)
-    and not unicode.is_default_ignorable(c)
-    and c is not '\u{2800}' | '\u{fffd}'
 }
 
 // A part's name, and its key=value words.

@@ -1,4 +1,5 @@
 import random
+import ./names { PortNames }
 import ./samples
 import ./writer
 

@@ -8,6 +8,7 @@ import cli
 import io
 import system
 import ./description
+import ./names { PortNames }
 import ./planner
 import ./report
 import ./score { Goal }
@@ -53,12 +54,12 @@ fn read_goal(options: Options, tree: Tree) -> Goal {
   if not options.fit and options.keep.is_empty() { return :smallest_error }
 
   var kept = Set<Size>()
-  names = description.PortNames.of(tree)
+  port_names = PortNames.of(tree)
   for argument in options.keep {
     // Bytes that aren't UTF-8 arrive as unprintable characters, which a match would ignore.
     name = argument.text()
     is_text = system.raw_name_bytes(name).utf8() is not none
-    if is_text and names.find(name) is some(at) {
+    if is_text and port_names.find(name) is some(at) {
       kept.add(at)
     } else {
       fail Failure { exit_code: exit_bad_input, message: "--keep: no port is named \"{name}\"" }
