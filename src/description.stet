@@ -71,48 +71,64 @@ fn Draft.add(edit self, words: [Str]) {
     @crystal = read_frequency("crystal {value}", value)
     _ = @taken_names.add("crystal")
   } else if Operation.from_name(kind) is some(operation) {
-    fields = @begin_part(words)
+    @check_has_crystal()
+    name = @claim_name(words)
+    fields = split_fields(name, words[2..], (_, word) => stray_word(word))
     if not @ports.is_empty() { fail problem("the stages have to come before the ports") }
     @stages.push(read_stage(operation, fields))
   } else if kind == "port" {
-    fields = @begin_part(words)
+    @check_has_crystal()
+    name = @claim_name(words)
+    fields = split_fields(name, words[2..], stray_word_in_port)
     @ports.push(read_port(fields))
   } else {
     fail problem("expected crystal, multiply, divide or port, but found {kind}")
   }
 }
 
-// Begins a stage or a port, whose words are its kind, its name and its fields.
-fn Draft.begin_part(edit self, words: [Str]) -> Fields {
+fn Draft.check_has_crystal(self) {
   if @crystal is none { fail problem("the crystal has to come first") }
+}
+
+// A stage's or a port's name is its second word, and no other part may have it.
+fn Draft.claim_name(edit self, words: [Str]) -> Text {
+  claim if succeeds { words.size >= 2 }
+
   if words.size < 2 or words[1].contains("=") or not names.can_be_seen(words[1]) {
     fail problem("expected a name after the first word")
   }
 
   name = words[1]
   if not @taken_names.add(name) { fail problem("the name {name} is already in use") }
+  name
+}
 
-  var values = Map<Text, Text>()
-  for at, word in words[2..] {
-    (key, some(value)) = word.cut('=') else {
-      // The word may be the rest of a port's offset, and then it's the offset that's wrong.
-      previous = words[at + 1]
-      if words[0] == "port" and previous.strip_prefix("offset=") is some(text) {
-        _ = read_offsets(text)
-      }
+// A part's name, and its key=value words.
+type Fields { name: Text, values: Map<Text, Text> }
 
-      fail problem("expected key=value, but found {word}")
-    }
-
+// If a word has no `=`, `blame` is given the word before it and that word, and says what's wrong.
+fn split_fields(take name: Text, words: [Str], blame: fn(Str, Str) -> Problem) -> Fields {
+  var values = Map<Text, Text>(), previous: Str = ""
+  for word in words {
+    (key, some(value)) = word.cut('=') else fail blame(previous, word)
     if values.has(key) { fail problem("{key}= is given twice") }
     values[key] = value
+    previous = word
   }
 
   Fields { name, values }
 }
 
-// A part's name, and its key=value words.
-type Fields { name: Text, values: Map<Text, Text> }
+fn stray_word(word: Str) -> Problem { problem("expected key=value, but found {word}") }
+
+// The word may be the rest of the port's offset, as in `offset=0 /1`, and then that's what's wrong.
+fn stray_word_in_port(previous: Str, word: Str) -> Problem {
+  if previous.strip_prefix("offset=") is some(text) and parse_port_offsets(text) is none {
+    bad_port_offsets(text)
+  } else {
+    stray_word(word)
+  }
+}
 
 fn Fields.required(self, key: Str) -> Str {
   @values.get(key) else fail problem("{@name} needs {key}=")
@@ -129,7 +145,7 @@ fn Fields.allow_only(self, keys: [Str]) {
 fn read_stage(operation: Operation, fields: Fields) -> Stage {
   fields.allow_only(["bits", "output", "offset", "factors"])
   bits = read_bits(fields.required("bits"))
-  offset = if fields.values.get("offset") is some(text) { read_offset(text) } else { 0 }
+  offset = if fields.values.get("offset") is some(text) { read_stage_offset(text) } else { 0 }
 
   // A register of zero with no offset would stop the clock, or divide by zero.
   held = Factors { first: max(Int(offset), 1), last: offset + (1 << bits) - 1 }
@@ -160,7 +176,7 @@ fn read_port(fields: Fields) -> SerialPort {
     tolerance: read_tolerance(fields.required("tolerance")),
     largest: read_largest(fields.required("bits")),
     offsets: if fields.values.get("offset") is some(text) {
-      read_offsets(text)
+      read_port_offsets(text)
     } else {
       serial.no_offsets
     },
@@ -199,7 +215,7 @@ fn read_bits(text: Str) -> Bits {
   fail problem("bits={text}: expected a width from 1 to 32")
 }
 
-fn read_offset(text: Str) -> u32 {
+fn read_stage_offset(text: Str) -> u32 {
   if quantity.whole(text) is some(number) and u32.of(number) is some(value) { return value }
   fail problem("offset={text}: expected a whole number below 2^32")
 }
@@ -236,15 +252,18 @@ fn read_largest(text: Str) -> Registers {
   }
 }
 
-fn read_offsets(text: Str) -> Offsets {
-  if text.cut('/') is (before, some(after))
-      and port_offset(before) is some(numerator)
-      and port_offset(after) is some(denominator) {
-    return Offsets { numerator, denominator }
-  }
-
-  expected = "the numerator's and the denominator's, each 0 or 1, as in 0/1"
-  fail problem("offset={text}: expected {expected}")
+fn read_port_offsets(text: Str) -> Offsets {
+  parse_port_offsets(text) else fail bad_port_offsets(text)
 }
 
-fn port_offset(text: Str) -> Offset? { Offset.of(try quantity.whole(text)) }
+fn parse_port_offsets(text: Str) -> Offsets? {
+  (numerator, some(denominator)) = text.cut('/') else return none
+  Offsets {
+    numerator: try Offset.of(try quantity.whole(numerator)),
+    denominator: try Offset.of(try quantity.whole(denominator)),
+  }
+}
+
+fn bad_port_offsets(text: Str) -> Problem {
+  problem("offset={text}: expected the numerator's and the denominator's, each 0 or 1, as in 0/1")
+}
