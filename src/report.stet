@@ -15,7 +15,6 @@ const hertz_places = 3
 const ppm_places = 6
 
 const percent_places = 2
-const used_column = 6  // just before the verdict
 
 pub fn text(tree: Tree, goal: Goal, solution: Solution) -> Text {
   // The report says that the plan is the best, so no other may be printed.
@@ -23,74 +22,93 @@ pub fn text(tree: Tree, goal: Goal, solution: Solution) -> Text {
   proved require planner.has_right_tally(tree, goal, solution)
 
   registers = registers_table(tree, solution.plan)
-  rates = rates_table(tree, solution.plan, shows_used: goal is :fit(_))
+  rates = rates_table(tree, solution.plan, rate_columns(goal))
   "{registers}\n{rates}\n{summary(solution)}{flagged_lines(tree, solution)}"
+}
+
+table RegisterColumn | heading: Str  | alignment: unicode.Align {
+  name               | "part"        | :left
+  register           | "register"    | :left
+  effect             | "effect"      | :left
+  output             | "output (Hz)" | :right
+  exact_output       | "exactly"     | :left
+}
+
+data RegisterRow { name: Str, register: Text = "", effect: Text = "", output: Hertz }
+
+fn RegisterRow.cells(self) -> List<Text> {
+  RegisterColumn.all.map(column => match column {
+    :name => @name
+    :register => @register
+    :effect => @effect
+    :output => @output.rounded()
+    :exact_output => @output.exact()
+  })
 }
 
 fn registers_table(tree: Tree, plan: Plan) -> Text {
   require plan.stages.size == tree.stages.size, plan.ports.size == tree.ports.size
 
-  var rows: List<List<Text>> = [["part", "register", "effect", "output (Hz)", "exactly"]]
-  crystal = hertz(tree.crystal, 1)
-  rows.push(["crystal", "", "", crystal.rounded(), crystal.exact()])
+  var rows: List<List<Text>> = [RegisterColumn.all.map(column => column.heading)]
+  rows.push(RegisterRow { name: "crystal", output: hertz(tree.crystal, 1) }.cells())
   for at, part in plan.stages {
     stage = tree.stages[at]
-    sign = match stage.operation {
-      :multiply => "x"
-      :divide => "/"
+    effect = match stage.operation {
+      :multiply => "x {part.factor}"
+      :divide => "/ {part.factor}"
     }
 
     output = hertz(part.output.numerator, part.output.divisor)
-    rows.push([
-      stage.name,
-      "{part.register}",
-      "{sign} {part.factor}",
-      output.rounded(),
-      output.exact(),
-    ])
+    rows.push(RegisterRow { name: stage.name, register: "{part.register}", effect, output }.cells())
   }
 
   for at, part in plan.ports {
-    registers = "M={part.registers.numerator} N={part.registers.denominator}"
+    register = "M={part.registers.numerator} N={part.registers.denominator}"
     effect = "x {part.ratio.numerator}/{part.ratio.denominator}"
     output = hertz(part.output.numerator, part.output.denominator)
-    rows.push([tree.ports[at].name, registers, effect, output.rounded(), output.exact()])
+    rows.push(RegisterRow { name: tree.ports[at].name, register, effect, output }.cells())
   }
 
-  unicode.format_table(rows, [:left, :left, :left, :right, :left])
+  unicode.format_table(rows, RegisterColumn.all.map(column => column.alignment))
 }
 
-fn rates_table(tree: Tree, plan: Plan, shows_used: Bool) -> Text {
-  require plan.ports.size == tree.ports.size
-
-  var rows: List<List<Text>> = [
-    ["port", "wanted", "rate", "exactly", "error (ppm)", "tolerance", "verdict"],
-  ]
-  var alignments: List<unicode.Align> = [:left, :right, :right, :left, :right, :right, :left]
-  if shows_used {
-    rows[0].insert(used_column, "used")
-    alignments.insert(used_column, :right)
-  }
-
-  for at, part in plan.ports { rows.push(rate_row(tree.ports[at], part, shows_used)) }
-  unicode.format_table(rows, alignments)
+table RateColumn | heading: Str  | alignment: unicode.Align {
+  name           | "port"        | :left
+  wanted         | "wanted"      | :right
+  rate           | "rate"        | :right
+  exact_rate     | "exactly"     | :left
+  error          | "error (ppm)" | :right
+  tolerance      | "tolerance"   | :right
+  used           | "used"        | :right
+  verdict        | "verdict"     | :left
 }
 
-fn rate_row(serial: SerialPort, part: PortPlan, shows_used: Bool) -> List<Text> {
+fn rate_columns(goal: Goal) -> List<RateColumn> {
+  RateColumn.all.filter(column => column is not :used or goal is :fit(_))
+}
+
+fn rate_row(serial: SerialPort, part: PortPlan, columns: [RateColumn]) -> List<Text> {
   output = hertz(part.output.numerator, part.output.denominator)
   rate = Hertz { ..output, denominator: output.denominator.mul_int(serial.oversample) }
   sign = if part.error.numerator == 0 { "" } else if part.is_slow { "-" } else { "+" }
-  var row: List<Text> = [
-    serial.name,
-    decimal(Integer.from_int(serial.rate), hertz_places).without_trailing_zeros(),
-    rate.rounded(),
-    rate.exact(),
-    "{sign}{ppm(part.error)}",
-    decimal(Integer.from_int(serial.tolerance), ppm_places).without_trailing_zeros(),
-    if part.is_flagged { "OUT OF TOLERANCE" } else { "ok" },
-  ]
-  if shows_used { row.insert(used_column, used(serial, part.error)) }
-  row
+  columns.map(column => match column {
+    :name => serial.name
+    :wanted => decimal(Integer.from_int(serial.rate), hertz_places).without_trailing_zeros()
+    :rate => rate.rounded()
+    :exact_rate => rate.exact()
+    :error => "{sign}{ppm(part.error)}"
+    :tolerance => decimal(Integer.from_int(serial.tolerance), ppm_places).without_trailing_zeros()
+    :used => used(serial, part.error)
+    :verdict => if part.is_flagged { "OUT OF TOLERANCE" } else { "ok" }
+  })
+}
+
+fn rates_table(tree: Tree, plan: Plan, columns: [RateColumn]) -> Text {
+  require plan.ports.size == tree.ports.size
+
+  var rows: List<List<Text>> = [columns.map(column => column.heading)]
+  for at, part in plan.ports { rows.push(rate_row(tree.ports[at], part, columns)) }
+  unicode.format_table(rows, columns.map(column => column.alignment))
 }
 
 fn summary(solution: Solution) -> Text {

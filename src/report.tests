@@ -4,10 +4,10 @@ import ./samples
 import ./stage { Factor }
 
 // Returns the first port's row of rates, for a tree with no stages.
-fn row_for(source: Str, shows_used: Bool = false) -> Text {
+fn row_for(source: Str, goal: Goal = :smallest_error) -> Text {
   sample = description.parse(source)
   found = Plan.of(sample, []) else panic("the tree has a plan")
-  rate_row(sample.ports[0], found.ports[0], shows_used).join(" ")
+  rate_row(sample.ports[0], found.ports[0], rate_columns(goal)).join(" ")
 }
 
 test "an error that's a hair over its tolerance doesn't round to look within it" {
@@ -27,7 +27,7 @@ test "a port that's a hair over its tolerance has used more than 100.00%" {
     ("50GHz", "0.000001ppm", " 400000000000000.00% OUT OF TOLERANCE"),
   )
   source = "crystal {crystal}\nport a rate=10GHz tolerance={tolerance} bits=1/1"
-  expect row_for(source, shows_used: true).ends_with(ending)
+  expect row_for(source, :fit(Set())).ends_with(ending)
 }
 
 test "a slow rate has a minus sign, and an exact one has none" {
