@@ -135,10 +135,11 @@ test "each bound is accepted, and one step past it is refused" {
   expect mistake_after(before, past) != "accepted"
 }
 
+pub const offsets_advice = "expected the numerator's and the denominator's, each 0 or 1, as in 0/1"
+
 test "a port's offsets are two, and each is 0 or 1" {
   text = each("", "0", "1", "/", "1/", "/1", "0/2", "2/0", "1/1/1", "-1/0", "0/+1", "1.0/1", "0..1")
-  expect mistake_after("offset=0/1", "offset={text}")
-    == "6: offset={text}: expected the numerator's and the denominator's, each 0 or 1, as in 0/1"
+  expect mistake_after("offset=0/1", "offset={text}") == "6: offset={text}: {offsets_advice}"
 }
 
 test "wherever spaces split a port's offset, it's the offset that's blamed" (seed: u64) {
@@ -150,7 +151,7 @@ test "wherever spaces split a port's offset, it's the offset that's blamed" (see
     var fields: List<Text> = ["rate=50", "tolerance=1%", "bits=1/8", "offset={split}"]
     rng.shuffle(edit fields)
     expect mistake_after("rate=45.45 tolerance=2% bits=1/32", fields.join(" "))
-      == "7: offset={whole[..at]}: expected the numerator's and the denominator's, each 0 or 1, as in 0/1"
+      == "7: offset={whole[..at]}: {offsets_advice}"
   }
 }
 

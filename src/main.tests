@@ -1,6 +1,7 @@
 // These tests run the real main on a simulated machine.
 import random
 import server/scenarios { CommandResult, run_command, start_command }
+import ./description { offsets_advice }
 import ./model
 import ./model_report
 import ./samples
@@ -74,13 +75,22 @@ fn why_no_plan(sample: Tree, goal: Goal) -> Text {
   "no shared setting lets every port's output stay within its limits"
 }
 
-test "from a description's text, every printed word is the model's" (seed: u64) with scenarios {
+// Lists the arguments for no option, for --fit and for --keep, each with the goal that it means.
+fn option_sets(sample: Tree, kept: [Size]) -> List<(Text, Goal)> {
+  keep = kept.map(at => "--keep {sample.ports[at].name}").join(" ")
+  [("", :smallest_error), ("--fit", :fit(Set())), (keep, :fit(Set.of(kept)))]
+}
+
+test "with any options, every printed word is the model's" (seed: u64) with scenarios {
+  set_time_limit(120s)
   var rng = random.new(seed)
   with_tool(() => {
     for _ in 0..5 {
       for sample in samples.small_and_wide(rng.next()) {
-        printed = run_command("", input: writer.describe(sample, rng.next()))
-        expect_the_models_report(sample, :smallest_error, printed)
+        for (arguments, goal) in option_sets(sample, samples.kept_ports(sample, rng.next())) {
+          printed = run_command(arguments, input: writer.describe(sample, rng.next()))
+          expect_the_models_report(sample, goal, printed)
+        }
       }
     }
   })
@@ -101,11 +111,7 @@ test "factors that a later stage's limits rule out cost no time" (seed: u64) wit
 test "factors that come after an exact plan cost no time" (seed: u64) with scenarios {
   set_time_limit(120s)
   twins = samples.exact_twins(seed)
-  (arguments, goal) = [
-    ("", Goal.smallest_error),
-    ("--fit", Goal.fit(Set())),
-    ("--keep p0", Goal.fit(Set.of([0]))),
-  ][Int(seed % 3)]
+  (arguments, goal) = option_sets(twins.tight, [0])[Int(seed % 3)]
   with_tool(() => {
     printed = run_command(arguments, input: writer.describe(twins.loose, seed))
     expect_the_models_report(twins.tight, goal, printed)
@@ -121,14 +127,15 @@ test "a flagged port still gets its plan, and the exit code is 1" with scenarios
   })
 }
 
+const strict_link = """
+  crystal 12MHz
+  multiply pll bits=4 factors=2..12 output=16MHz..100MHz
+  port console rate=115200 oversample=16 bits=1/16 tolerance=2%
+  port link rate=100000 oversample=16 bits=1/16 tolerance=0.1%
+  port radio rate=420000 oversample=16 bits=1/16 tolerance=2.5%
+  """
+
 test "the smallest error in ppm wins, even if another setting would flag no port" with scenarios {
-  input = """
-    crystal 12MHz
-    multiply pll bits=4 factors=2..12 output=16MHz..100MHz
-    port console rate=115200 oversample=16 bits=1/16 tolerance=2%
-    port link rate=100000 oversample=16 bits=1/16 tolerance=0.1%
-    port radio rate=420000 oversample=16 bits=1/16 tolerance=2.5%
-    """
   stdout = """
     part     register  effect   output (Hz)  exactly
     crystal                    12000000.000  12000000
@@ -147,8 +154,8 @@ test "the smallest error in ppm wins, even if another setting would flag no port
 
     """
   with_tool(() => {
-    expect run_command("", input: input) == CommandResult { exit_code: 1, stdout }
-    expect run_command("", input: input.replace("factors=2..12", "factors=8")).exit_code == 0
+    expect run_command("", input: strict_link) == CommandResult { exit_code: 1, stdout }
+    expect run_command("", input: strict_link.replace("factors=2..12", "factors=8")).exit_code == 0
   })
 }
 
@@ -189,7 +196,7 @@ test "an exact first setting is printed, with billions of dead ends after it" wi
   })
 }
 
-test "so is one that has dead ends before it too, with --fit or --keep" with scenarios {
+test "--fit and --keep print an exact plan that has dead ends before and after it" with scenarios {
   input = """
     crystal 25MHz
     divide prediv bits=32 output=0..25MHz
@@ -275,6 +282,16 @@ test "a range that can only mean one thing needs no unit on each end" with scena
   })
 }
 
+const dmx_and_modem = """
+  crystal 16MHz
+  port dmx rate=250000 oversample=16 bits=1/16 tolerance=2%
+  port modem rate=921600 oversample=16 bits=1/16 tolerance=2%
+
+  """
+
+// Puts the text at the start of line 3.
+fn before_modem(text: Str) -> Text { dmx_and_modem.replace("port modem", "{text}port modem") }
+
 const modem_flagged = """
   part     register  effect   output (Hz)  exactly
   crystal                    16000000.000  16000000
@@ -291,24 +308,14 @@ const modem_flagged = """
   """
 
 test "a CR by itself ends a comment, so the next port is planned and flagged" with scenarios {
-  input = """
-    crystal 16MHz
-    port dmx rate=250000 oversample=16 bits=1/16 tolerance=2%
-    # the fast one\rport modem rate=921600 oversample=16 bits=1/16 tolerance=2%
-
-    """
+  input = before_modem("# the fast one\r")
   with_tool(() => {
     expect run_command("", input: input) == CommandResult { exit_code: 1, stdout: modem_flagged }
   })
 }
 
 test "a comment that an editor may show as two lines is refused" with scenarios {
-  input = """
-    crystal 16MHz
-    port dmx rate=250000 oversample=16 bits=1/16 tolerance=2%
-    # the fast one\u{2028}port modem rate=921600 oversample=16 bits=1/16 tolerance=2%
-
-    """
+  input = before_modem("# the fast one\u{2028}")
   with_tool(() => {
     expect run_command("", input: input) == refusal(
       2,
@@ -318,14 +325,7 @@ test "a comment that an editor may show as two lines is refused" with scenarios 
 }
 
 test "a form feed outside a comment is a space, and a comment needn't be ASCII" with scenarios {
-  input = """
-    crystal 16MHz
-    port dmx rate=250000 oversample=16 bits=1/16 tolerance=2%
-    \u{c}
-    # the fast one, about 1.1\u{a0}µs a bit
-    port modem rate=921600 oversample=16 bits=1/16 tolerance=2%
-
-    """
+  input = before_modem("\u{c}\n# the fast one, about 1.1\u{a0}µs a bit\n")
   with_tool(() => {
     expect run_command("", input: input) == CommandResult { exit_code: 1, stdout: modem_flagged }
   })
@@ -374,12 +374,7 @@ test "a name that would print like another row's is refused" with scenarios {
 }
 
 test "the blank braille cell is invisible in a name, and to --keep" with scenarios {
-  input = """
-    crystal 16MHz
-    port dmx rate=250000 oversample=16 bits=1/16 tolerance=2%
-    port dmx\u{2800} rate=921600 oversample=16 bits=1/16 tolerance=2%
-
-    """
+  input = dmx_and_modem.replace("modem", "dmx\u{2800}")
   with_tool(() => {
     expect run_command("", input: input)
       == refusal(2, "line 3: the name dmx\u{2800} is already in use")
@@ -492,26 +487,7 @@ test "output that's lost exits with 4" with scenarios {
   })
 }
 
-test "with --fit, every printed word is the model's" (seed: u64) with scenarios {
-  var rng = random.new(seed)
-  with_tool(() => {
-    for _ in 0..3 {
-      for sample in samples.small_and_wide(rng.next()) {
-        printed = run_command("--fit", input: writer.describe(sample, rng.next()))
-        expect_the_models_report(sample, :fit(Set()), printed)
-      }
-    }
-  })
-}
-
 test "--fit passes the strict port that the smallest error flags" with scenarios {
-  input = """
-    crystal 12MHz
-    multiply pll bits=4 factors=2..12 output=16MHz..100MHz
-    port console rate=115200 oversample=16 bits=1/16 tolerance=2%
-    port link rate=100000 oversample=16 bits=1/16 tolerance=0.1%
-    port radio rate=420000 oversample=16 bits=1/16 tolerance=2.5%
-    """
   stdout = """
     part     register  effect   output (Hz)  exactly
     crystal                    12000000.000  12000000
@@ -530,7 +506,7 @@ test "--fit passes the strict port that the smallest error flags" with scenarios
 
     """
   with_tool(() => {
-    expect run_command("--fit", input: input) == CommandResult { stdout }
+    expect run_command("--fit", input: strict_link) == CommandResult { stdout }
   })
 }
 
@@ -674,20 +650,6 @@ test "a closing line prints a name as the tables do, and one setting as one" wit
       1 port is outside its tolerance.
       a\u{fffd}b passes in 0 of 1 shared setting, and its smallest error is 500000.000000 ppm.
       """
-  })
-}
-
-test "with --keep, every printed word is the model's" (seed: u64) with scenarios {
-  var rng = random.new(seed)
-  with_tool(() => {
-    for _ in 0..3 {
-      for sample in samples.small_and_wide(rng.next()) {
-        kept = samples.kept_ports(sample, rng.next())
-        arguments = kept.map(at => "--keep {sample.ports[at].name}").join(" ")
-        printed = run_command(arguments, input: writer.describe(sample, rng.next()))
-        expect_the_models_report(sample, :fit(Set.of(kept)), printed)
-      }
-    }
   })
 }
 
@@ -904,7 +866,6 @@ test "offsets work the same with --keep" with scenarios {
 }
 
 test "a port's offset in any other form exits with 2" with scenarios {
-  expected = "expected the numerator's and the denominator's, each 0 or 1, as in 0/1"
   single = "crystal 16MHz\nport console rate=9600 oversample=16 bits=1/12 offset=1 tolerance=2%\n"
   too_large = """
     crystal 16MHz
@@ -912,17 +873,16 @@ test "a port's offset in any other form exits with 2" with scenarios {
     port b rate=9600 bits=1/12 offset=0/2 tolerance=2%
     """
   with_tool(() => {
-    expect run_command("", input: single) == refusal(2, "line 2: offset=1: {expected}")
-    expect run_command("", input: too_large) == refusal(2, "line 3: offset=0/2: {expected}")
+    expect run_command("", input: single) == refusal(2, "line 2: offset=1: {offsets_advice}")
+    expect run_command("", input: too_large) == refusal(2, "line 3: offset=0/2: {offsets_advice}")
   })
 }
 
 test "a space inside a port's offset gets the offset's message" with scenarios {
-  expected = "expected the numerator's and the denominator's, each 0 or 1, as in 0/1"
   (text, front) = each((" 0/1", ""), ("0 /1", "0"), ("0 1", "0"))
   input = "crystal 16MHz\nport console rate=9600 oversample=16 bits=1/12 offset={text} tolerance=2%"
   with_tool(() => {
-    expect run_command("", input: input) == refusal(2, "line 2: offset={front}: {expected}")
+    expect run_command("", input: input) == refusal(2, "line 2: offset={front}: {offsets_advice}")
   })
 }
 
