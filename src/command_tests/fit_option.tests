@@ -145,3 +145,30 @@ test "--fit stops when every rate is exact, even with no tolerance" with scenari
     expect run_command("--fit", input: input) == CommandResult { stdout }
   })
 }
+
+test "the last digit of a tolerance decides both the flag and whether used is over 100%"
+    with scenarios {
+  input = """
+    crystal 16MHz
+    port inside rate=9600 oversample=16 bits=1/12 tolerance=1602.564103ppm
+    port outside rate=9600 oversample=16 bits=1/12 tolerance=1602.564102ppm
+    """
+  stdout = """
+    part     register   effect    output (Hz)  exactly
+    crystal                      16000000.000  16000000
+    inside   M=1 N=104  x 1/104    153846.154  2000000/13
+    outside  M=1 N=104  x 1/104    153846.154  2000000/13
+
+    port     wanted      rate  exactly     error (ppm)    tolerance     used  verdict
+    inside     9600  9615.385  125000/13  +1602.564103  1602.564103  100.00%  ok
+    outside    9600  9615.385  125000/13  +1602.564103  1602.564102  100.01%  OUT OF TOLERANCE
+
+    All ports pass together in 0 of 1 shared setting.
+    1 port is outside its tolerance.
+    outside passes in 0 of 1 shared setting, and its smallest error is 1602.564103 ppm.
+
+    """
+  with_tool(() => {
+    expect run_command("--fit", input: input) == CommandResult { exit_code: 1, stdout }
+  })
+}

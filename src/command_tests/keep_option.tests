@@ -39,3 +39,16 @@ test "kept ports that can't pass together are each named once, and exit with 3" 
     expect run_command("--keep sensor", input: rivals) == refusal(3, not_kept("sensor"))
   })
 }
+
+test "if no setting is usable, the limits are blamed and not the kept port" with scenarios {
+  input = """
+    crystal 16MHz
+    multiply pll bits=2 output=16MHz..48MHz
+    port dmx rate=250000 oversample=16 bits=1/16 tolerance=2%
+    port midi rate=31250 oversample=16 bits=1/16 tolerance=1% output=50MHz..60MHz
+    """
+  with_tool(() => {
+    expect run_command("--keep dmx", input: input)
+      == refusal(3, "no shared setting lets every port's output stay within its limits")
+  })
+}

@@ -163,3 +163,28 @@ test "a full register with an offset gives the closest divider, even at 32 bits"
     expect printed.count("OUT OF TOLERANCE") == 1
   })
 }
+
+test "the one more divider that an offset gives can make a port pass" with scenarios {
+  input = """
+    crystal 19.6608MHz
+    port plain rate=300 oversample=16 bits=1/12 tolerance=100ppm
+    port less rate=300 oversample=16 bits=1/12 offset=0/1 tolerance=100ppm
+    """
+  stdout = """
+    part     register    effect     output (Hz)  exactly
+    crystal                        19660800.000  19660800
+    plain    M=1 N=4095  x 1/4095      4801.172  1310720/273
+    less     M=1 N=4095  x 1/4096      4800.000  4800
+
+    port   wanted     rate  exactly    error (ppm)  tolerance  verdict
+    plain     300  300.073  81920/273  +244.200245        100  OUT OF TOLERANCE
+    less      300  300.000  300           0.000000        100  ok
+
+    The worst error is 244.200245 ppm, the smallest from 1 shared setting.
+    1 port is outside its tolerance.
+
+    """
+  with_tool(() => {
+    expect run_command("", input: input) == CommandResult { exit_code: 1, stdout }
+  })
+}

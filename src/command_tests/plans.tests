@@ -59,3 +59,80 @@ test "an exact plan ends the search" with scenarios {
     expect outcome.stdout.contains("so the search stopped after 2 shared settings.")
   })
 }
+
+test "of two settings with the same worst error, the one that flags no port wins" with scenarios {
+  input = """
+    crystal 4MHz
+    multiply pll bits=2 output=8MHz..12MHz
+    port fast rate=625000 oversample=16 bits=1/8 tolerance=25%
+    port link rate=187500 oversample=16 bits=1/8 tolerance=1%
+    """
+  stdout = """
+    part     register  effect   output (Hz)  exactly
+    crystal                     4000000.000  4000000
+    pll      3         x 3     12000000.000  12000000
+    fast     M=1 N=1   x 1/1   12000000.000  12000000
+    link     M=1 N=4   x 1/4    3000000.000  3000000
+
+    port  wanted        rate  exactly     error (ppm)  tolerance  verdict
+    fast  625000  750000.000  750000   +200000.000000     250000  ok
+    link  187500  187500.000  187500         0.000000      10000  ok
+
+    The worst error is 200000.000000 ppm, the smallest from 2 shared settings.
+    Every port is within its tolerance.
+
+    """
+  with_tool(() => {
+    expect run_command("-", input: input) == CommandResult { stdout }
+  })
+}
+
+test "a tie gives a port the slower divider, and a rate the even decimal" with scenarios {
+  input = """
+    crystal 12MHz
+    port tie rate=312500 oversample=16 bits=1/8 tolerance=20%
+    port up rate=2929.7 oversample=16 bits=1/12 tolerance=1%
+    port down rate=976.6 oversample=16 bits=1/12 tolerance=1%
+    """
+  stdout = """
+    part     register   effect    output (Hz)  exactly
+    crystal                      12000000.000  12000000
+    tie      M=1 N=3    x 1/3     4000000.000  4000000
+    up       M=1 N=256  x 1/256     46875.000  46875
+    down     M=1 N=768  x 1/768     15625.000  15625
+
+    port  wanted        rate  exactly      error (ppm)  tolerance  verdict
+    tie   312500  250000.000  250000    -200000.000000     200000  ok
+    up    2929.7    2929.688  46875/16       -4.266649      10000  ok
+    down   976.6     976.562  15625/16      -38.398526      10000  ok
+
+    The worst error is 200000.000000 ppm, the smallest from 1 shared setting.
+    Every port is within its tolerance.
+
+    """
+  with_tool(() => {
+    expect run_command("", input: input) == CommandResult { stdout }
+  })
+}
+
+test "a port's limits come before its rate" with scenarios {
+  input = """
+    crystal 16MHz
+    port dmx rate=250000 oversample=16 bits=1/16 tolerance=2% output=1MHz..3.2MHz
+    """
+  stdout = """
+    part     register  effect   output (Hz)  exactly
+    crystal                    16000000.000  16000000
+    dmx      M=1 N=5   x 1/5    3200000.000  3200000
+
+    port  wanted        rate  exactly     error (ppm)  tolerance  verdict
+    dmx   250000  200000.000  200000   -200000.000000      20000  OUT OF TOLERANCE
+
+    The worst error is 200000.000000 ppm, the smallest from 1 shared setting.
+    1 port is outside its tolerance.
+
+    """
+  with_tool(() => {
+    expect run_command("", input: input) == CommandResult { exit_code: 1, stdout }
+  })
+}

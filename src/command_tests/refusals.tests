@@ -78,3 +78,29 @@ test "limits that no setting meets exit with 3" with scenarios {
       == refusal(3, "no shared setting lets every port's output stay within its limits")
   })
 }
+
+test "a space inside a stage's offset leaves a stray word" with scenarios {
+  input = """
+    crystal 16MHz
+    divide post bits=4 offset= 1 output=0..16MHz
+    port console rate=9600 oversample=16 bits=1/12 tolerance=2%
+    """
+  with_tool(() => {
+    expect run_command("", input: input) == refusal(2, "line 2: expected key=value, but found 1")
+  })
+}
+
+test "dividers that multiply to more than 2^48 are refused, with no line number" with scenarios {
+  input = """
+    crystal 16MHz
+    divide a bits=32 output=1MHz..16MHz
+    divide b bits=17 output=1MHz..16MHz
+    port console rate=9600 oversample=16 bits=1/12 tolerance=2%
+    """
+  with_tool(() => {
+    expect run_command("", input: input) == refusal(
+      2,
+      "the dividers' largest factors multiply to more than 2^48, so narrow one with factors=",
+    )
+  })
+}
