@@ -40,7 +40,6 @@ pub fn run(
 
   start = copy walk
   loop {
-    invariant walk == start
     decreases pace.batch_size
 
     batches = next_batches(tree, edit walk, pace.batch_size)

@@ -105,6 +105,7 @@ fn Standings.add_round(edit self, tree: Tree, goal: Goal, next: Round) {
   claim @is_exact() or @examined == round.end_of(tree, first, next.batches)
 
   for at, batch in next.batches {
+    // The standings are those of every setting before this batch.
     invariant @is_right(tree, goal) and not @is_exact()
     invariant @examined == round.end_of(tree, first, next.batches[..at])
 

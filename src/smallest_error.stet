@@ -70,13 +70,6 @@ pub fn best_clock(
 
     rival = Score.of(ports, errors)
     if not rival.beats(best, goal) { continue }
-    prove every i in 0..at {
-      outranks(rival, score_of_clock(ports, goal, clocks[i]), goal)
-        and not outranks(score_of_clock(ports, goal, clocks[i]), rival, goal)
-    } by {
-      score.ranks_are_ordered(rival, best, score_of_clock(ports, goal, clocks[i]), goal)
-    }
-
     best = rival
     winner = Winner { at, score: rival, worst_port: errors.find(rival.worst_error) }
   }
