@@ -1,6 +1,11 @@
 # clockplan
 
-Picks the multiplier and divider settings of a clock tree, so that several serial ports on one crystal each come close to their wanted rates. It walks every allowed setting of the shared chain, finds each port's best fractional divider by continued fractions, and prints the plan with the smallest worst error, or with `--fit` the one that best fits their tolerances. All the arithmetic is exact.
+clockplan is a command that picks the multiplier and divider settings of a clock tree, so that several serial ports on one crystal each come close to their wanted rates.
+
+You describe the crystal, the chain of multipliers and dividers that the ports share, and each port's own divider and wanted rate. A *shared setting* is one value for each register of that chain. clockplan examines the allowed ones, finds each port's best divider by continued fractions, and prints the plan with the smallest worst error. All the arithmetic is exact.
+
+## Planning a tree
+Build the command, and give it a description:
 
     stet build
     tmp/main examples/bench.txt
@@ -39,6 +44,8 @@ and prints:
 
     The worst error is 1.536987 ppm, the smallest from 48,127 shared settings.
     Every port is within its tolerance.
+
+The first table has the values to write to the registers, and the second has the rates that they give. A port that misses its tolerance is *flagged*, with the verdict `OUT OF TOLERANCE`.
 
 The `exactly` columns are in lowest terms. The decimals beside them are rounded to the nearest, and errors are rounded away from zero, so a flagged port never looks as if it's within its tolerance. A shared setting that leaves some port with no allowed divider is counted, but never chosen.
 
@@ -104,22 +111,12 @@ Here the sensor is hopeless, but the modem only loses to the others. `--keep NAM
 The counts still include the settings that `--keep` rules out. A name that isn't a port's exits with 2. Ports that can't pass together, like `--keep link --keep modem`, exit with 3, and no plan is printed.
 
 ## Describing a tree
-The `crystal` comes first, then any number of stages in the order that the clock passes through them, and then the ports, which all share the last stage's output. Each stage and port has a name of its own, which can't be `crystal`. `#` begins a comment.
+A description has one line for each part of the tree. The `crystal` comes first, with its frequency, then any number of stages in the order that the clock passes through them, and then the ports, which all share the last stage's output. A stage's or a port's line has its kind, its name, and then `key=value` words in any order. Each needs a name of its own, which can't be `crystal`. `#` begins a comment.
 
-Two names are the same if they differ only in invisible characters, or in how an accent was typed, and `--keep` matches a name in the same way. A name with nothing visible is refused. These count as invisible:
-- Control and format characters, Unicode's other spaces and separators, and private or unassigned code points: all but letters, marks, numbers, punctuation and symbols.
-- Those that Unicode calls default ignorable, such as U+200B, the variation selectors and the Hangul fillers.
-- U+2800, the blank braille cell, and U+FFFD, which is printed in place of a control character.
+### Stages
+A `multiply` or `divide` stage has one register, which sets the factor that it multiplies or divides the clock by.
 
-Other look-alikes aren't caught, so a Latin `a` and a Cyrillic `а` are two names.
-
-A line ends at an LF, a CR LF or a CR by itself, in any mixture, and at no other character. Each of those ends a comment, and counts as one line in a message's line number, so CR CR LF is two endings. A CR never counts as a space.
-
-Some editors also show a line break at U+000B, U+000C, U+0085, U+2028 or U+2029. A port after one could look like a line of its own while it's really part of a comment, so a comment that holds any of those five is refused.
-
-A frequency is a decimal number with `Hz`, `kHz`, `MHz`, `GHz` or no unit. A range is `LOW..HIGH`, with both ends allowed, or a single value. A unit covers only its own end, and an end with none is in hertz. `400..800MHz` could be read in two ways, so an `output` range is refused if its high end is in `kHz`, `MHz` or `GHz`, and its low end has no unit and isn't zero. Write `400MHz..800MHz` or `400Hz..800MHz`.
-
-A `multiply` or `divide` stage has one register:
+    multiply pll bits=9 factors=16..400 output=400MHz..1.6GHz
 
 | Key | Meaning | If left out |
 |-|-|-|
@@ -128,7 +125,10 @@ A `multiply` or `divide` stage has one register:
 | `offset` | The stage's factor is the register's value plus this | 0 |
 | `factors` | The range of factors that it may use | All that the register can give, except 0 |
 
+### Ports
 A `port` multiplies the shared clock by M/N, where 1 ≤ M ≤ N, and its rate is that output divided by `oversample`. With `bits=1/16` and no offset for M, it's a plain 16-bit divider. M and N each have a register, so **a divider with a whole part and a fixed number of fraction bits can't be described.**
+
+    port console rate=115200 oversample=16 bits=6/12 tolerance=50ppm
 
 | Key | Meaning | If left out |
 |-|-|-|
@@ -141,22 +141,45 @@ A `port` multiplies the shared clock by M/N, where 1 ≤ M ≤ N, and its rate i
 
 The `register` column shows the values to write, with the offsets already subtracted, and `effect` shows the true ratio in lowest terms. On a 16 MHz clock, `rate=9600 oversample=16 bits=1/12 offset=0/1` reads `M=1 N=103` and `x 1/104`. An offset of 1 also lets a register reach one further: those 12 bits give an N from 1 to 4096, and one bit gives an M of 1 or 2. The plan uses that when it comes closer.
 
-The arithmetic has a fixed width, so a description is refused, and never rounded, if it goes past these bounds:
+### Frequencies and ranges
+A frequency is a decimal number with `Hz`, `kHz`, `MHz`, `GHz` or no unit. A range is `LOW..HIGH`, with both ends allowed, or a single value. A unit covers only its own end, and an end with none is in hertz. `400..800MHz` could be read in two ways, so an `output` range is refused if its high end is in `kHz`, `MHz` or `GHz`, and its low end has no unit and isn't zero. Write `400MHz..800MHz` or `400Hz..800MHz`.
+
+### Bounds
+The arithmetic has a fixed width, and a number is never rounded to fit it. So a description is refused if it goes past these bounds:
 - Registers have 1 to 32 bits, and a stage's offset is below 2^32.
 - Frequencies, and a rate times its oversampling, go up to 50 GHz in steps of 0.001 Hz.
 - The largest factors of the shared dividers multiply to at most 2^48.
 - A tolerance goes up to 100% in steps of 0.000001 ppm.
 
+### Names that look alike
+Two names are the same if they differ only in invisible characters, or in how an accent was typed, and `--keep` matches a name in the same way. A name with nothing visible is refused. These count as invisible:
+- Control and format characters, Unicode's other spaces and separators, and private or unassigned code points: all but letters, marks, numbers, punctuation and symbols.
+- Those that Unicode calls default ignorable, such as U+200B, the variation selectors and the Hangul fillers.
+- U+2800, the blank braille cell, and U+FFFD, which is printed in place of a control character.
+
+Other look-alikes aren't caught, so a Latin `a` and a Cyrillic `а` are two names.
+
+### Line endings
+A line ends at an LF, a CR LF or a CR by itself, in any mixture, and at no other character. Each of those ends a comment, and counts as one line in a message's line number, so CR CR LF is two endings. A CR never counts as a space.
+
+Some editors also show a line break at U+000B, U+000C, U+0085, U+2028 or U+2029. A port after one could look like a line of its own while it's really part of a comment, so a comment that holds any of those five is refused.
+
 ## Speed
-On four cores the example takes 6 ms, 65 million shared settings take 2.5 s, and a billion take 37 s. If it takes too long, narrow a stage's `factors` or `output`.
+These times are for trees with four ports, and were all measured on one machine with four cores.
+
+| Shared settings | With neither option | With `--fit` |
+|-|-|-|
+| 48,127, as in examples/bench.txt | 2 ms | 6 ms |
+| 65 million | 1.3 s | 6.3 s |
+| A billion | 20 s | 102 s |
+
+`--fit` and `--keep` find every port's divider at every setting, for their counts, so their time grows with the number of ports. If a search takes too long, narrow a stage's `factors` or `output`.
 
 The search stops early only for a plan with no error at all. Once it reaches one, that's printed within about a second, however many factors come after it. With tens of thousands of ports, that can be a few seconds.
 
-`--fit` and `--keep` find every port's divider at every setting, for their counts, so their time grows with the number of ports. With four ports, a long search takes about six times as long. On four faster cores than those above, the example took 8 ms with `--fit` and 4 ms without, 65 million settings took 7 s and 1.2 s, and a billion took 112 s and 19 s.
-
 Before the search, each stage's `output` is cut back at both ends to what the later stages can use, however wide their registers are. So ranges that miss each other are refused at once, and ones that barely meet are as quick as if you had narrowed them.
 
-These searches can still take minutes, and print nothing meanwhile. Factors that lead to no setting are tried at tens of millions a second, and aren't counted.
+These searches can still take minutes, and print nothing meanwhile. Factors that lead to no setting are tried at about a hundred million a second, and aren't counted.
 
 | What's slow | What to narrow |
 |-|-|
@@ -168,7 +191,8 @@ These searches can still take minutes, and print nothing meanwhile. Factors that
 ## What's proved, and what's tested
 The proofs begin with the tree that was read from the description, and end with the numbers that go into the report. Reading the description and the options, and writing the report, are only tested. So is the last step to the `rate` column, which divides a port's output by its `oversample`.
 
-Proved, for every tree within the bounds above:
+### Proved
+These hold for every tree within the [bounds](#bounds):
 - Every value in the plan fits its register, and every stage's and port's output is within its limits.
 - Adding a port's offsets to its register values gives the ratio in the plan.
 - The plan's output frequencies and errors are the ones that its register values give, with their offsets. Its worst error is the largest of its ports'.
@@ -183,11 +207,16 @@ Proved, for every tree within the bounds above:
 - The search and the planning can't overflow or crash, unless they run out of memory, or the tree has over 2^56 settings, which would take decades to examine. Reading and printing can't overflow or go out of range either, leaving aside the libraries that they call.
 - The search always ends. How soon isn't proved.
 
-Checked on every run: that the report never divides by zero. It reduces fractions by a library's greatest common divisor, which isn't proved.
+### Checked on every run
+The report checks that it never divides by zero. It reduces fractions by a library's greatest common divisor, which isn't proved.
 
-Only tested, on drawn trees that are either small or have numbers of every size up to the bounds:
-- Reading the description: widths, offsets, factors, units, limits and defaults. Each tree is written out in a random style, and has to be read back the same. Names are drawn too, to see that no two rows are printed under the same one. So are ranges in every pair of units, to see which are refused, and that a unit that's written once never loosens a limit. Line endings are drawn, to see that they change neither the tree nor a mistake's line number. So are comments, to see that no line break in one hides a stage or a port. Other refusals are tested by examples, which include each bound and one step past it.
-- Printing: that each number is in its place with the right digits, the lowest terms of the `exactly` columns, the closing lines, the message when there's no plan, and exit codes 0, 1 and 3. The whole command is run on each tree's text, with neither option, with `--fit` and with drawn ports to keep, and every word is compared with a slow model in big integers. The columns' alignment, other spellings of a kept name, and exit codes 2 and 4, are tested by examples.
-- That the search is quick when a wide stage is only held in by a later stage's limits, or their ranges miss or barely meet. Chains of ranges are drawn, to see that none is left with a useless end. [Speed](#speed) says what can still be slow.
-- That an exact plan doesn't wait on the factors that come after it.
-- That of two dividers with the same error a port gets the slower, and that M and N are in lowest terms before any offset is subtracted.
+### Only tested
+Most of these tests draw random trees, which are either small or have numbers of every size up to the bounds.
+- A description is read as it was meant. Each drawn tree is written out in a random style, and has to be read back the same. Its line endings change neither the tree nor a mistake's line number.
+- A description that could mislead is refused. Drawn names never give two rows the same one, drawn units never loosen a limit, and drawn comments never hide a stage or a port.
+- Other mistakes are refused. Examples test those, and include each bound and one step past it.
+- The report, the message when there's no plan, and exit codes 0, 1 and 3 are right. The whole command is run on each drawn tree with neither option, with `--fit` and with `--keep`, and every word is compared with a slow model in big integers.
+- The columns line up, a kept name matches in its other spellings, and exit codes 2 and 4 are right. Examples test those.
+- Of two dividers with the same error, a port gets the slower. M and N are in lowest terms before any offset is subtracted.
+- The search is quick when a wide stage is only held in by a later stage's limits, or their ranges miss or barely meet. Chains of ranges are drawn, to see that none is left with a useless end. [Speed](#speed) says what can still be slow.
+- An exact plan doesn't wait on the factors that come after it.
